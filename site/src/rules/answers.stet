@@ -1,0 +1,56 @@
+// What a family has said about one child.
+import ./questions { Choice, Question }
+
+pub type Answer = chose(Choice) | dont_know(Question) | rather_not_say(Question)
+
+pub fn Answer.question(self) -> Question {
+  match self {
+    :chose(choice) => choice.question
+    :dont_know(question) | :rather_not_say(question) => question
+  }
+}
+
+// Each question has a slot, which can only hold an answer to that question.
+pub type Answers { slots: List<Answer?> }
+  claim @slots.size == Question.all.size
+  claim every question: Question {
+    if @slots[Int(question)] is some(answer) { answer.question() == question }
+  }
+
+pub fn Answers.new() -> Answers {
+  claim every question: Question { result.get(question) is none }
+
+  Answers { slots: List.filled(Question.all.size, none) }
+}
+
+pub fn Answers.get(self, question: Question) -> Answer? { @slots[Int(question)] }
+
+pub fn Answers.has(self, question: Question) -> Bool { @get(question) is not none }
+
+// Whether the choice could still be the truth. Only choosing another one says that it isn't.
+pub fn Answers.allow(self, choice: Choice) -> Bool {
+  if @get(choice.question) is some(:chose(chosen)) { chosen == choice } else { true }
+}
+
+// The new answer replaces any earlier one to the same question.
+pub fn Answers.plus(self, answer: Answer) -> Answers {
+  claim every question: Question {
+    result.get(question)
+      == if question == answer.question() { some(answer) } else { @get(question) }
+  }
+
+  var slots = @slots
+  slots[Int(answer.question())] = answer
+  Answers { slots }
+}
+
+// The answers that were said aloud, which the rest of the line has heard anyway.
+pub fn Answers.spoken(self) -> Answers {
+  claim every question: Question {
+    result.get(question) == if question.is_delicate { none } else { @get(question) }
+  }
+
+  Answers {
+    slots: Question.all.map(question => if question.is_delicate { none } else { @get(question) }),
+  }
+}

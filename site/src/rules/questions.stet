@@ -1,0 +1,49 @@
+// The district's questions, in the order that the key considers them.
+
+// A household's answer holds for every child in it.
+pub type Scope = household | child
+
+pub table Question | scope: Scope | is_delicate: Bool | prompt: Str {
+  enrolled         | :child       | false             | "Has this child been at Linden School before?"
+  area             | :household   | false             | "Which part of town are you coming from?"
+  employer         | :household   | false             | "Does anyone at home work for the school district?"
+  grade            | :child       | false             | "Which grade is this child starting?"
+  schooling        | :child       | false             | "Where were this child’s lessons last year?"
+  bill             | :household   | false             | "Did you bring a current lease or utility bill in your name?"
+  certificate      | :child       | false             | "Did you bring this child’s birth certificate, with your name on it?"
+  housing          | :household   | true              | "Where is your family staying at the moment?"
+  custody          | :child       | true              | "Who has custody of this child?"
+}
+
+pub table Choice  | question: Question | label: Str {
+  new_here        | :enrolled          | "No, new here"
+  returning       | :enrolled          | "Yes, returning"
+  in_zone         | :area              | "The Linden zone"
+  in_district     | :area              | "Elsewhere in Millbrook"
+  out_of_town     | :area              | "Outside Millbrook"
+  staff           | :employer          | "Yes"
+  not_staff       | :employer          | "No"
+  pre_k           | :grade             | "Pre-K"
+  kindergarten    | :grade             | "Kindergarten"
+  grade_school    | :grade             | "Grades 1 to 5"
+  in_english      | :schooling         | "At school, in English"
+  other_language  | :schooling         | "At school, in another language"
+  at_home         | :schooling         | "At home, or not in school"
+  has_bill        | :bill              | "Yes, it’s here"
+  no_bill         | :bill              | "Not with me"
+  has_certificate | :certificate       | "Yes, it’s here"
+  no_certificate  | :certificate       | "Not with me"
+  own_home        | :housing           | "In a long-term home of our own, rented or owned"
+  temporary_home  | :housing           | "Somewhere temporary, such as with friends, or in a motel, shelter or car"
+  parent          | :custody           | "I do, as their parent, with no court involved"
+  guardian        | :custody           | "A relative or guardian, or a parent by court order"
+  foster_carer    | :custody           | "A foster family or an agency"
+}
+
+pub fn Question.choices(self) -> List<Choice> {
+  claim every choice: Choice { result.has(choice) == (choice.question == self) }
+
+  Choice.all.filter(choice => choice.question == self)
+}
+
+expect Question.all.all(question => question.choices().size >= 2)
