@@ -39,7 +39,7 @@ pub fn Answers.plus(self, answer: Answer) -> Answers {
       == if question == answer.question() { some(answer) } else { @get(question) }
   }
 
-  var slots = @slots
+  var slots = copy @slots
   slots[Int(answer.question())] = answer
   Answers { slots }
 }
@@ -53,4 +53,29 @@ pub fn Answers.spoken(self) -> Answers {
   Answers {
     slots: Question.all.map(question => if question.is_delicate { none } else { @get(question) }),
   }
+}
+
+pub fn Answers.without(self, erased: Question) -> Answers {
+  claim every question: Question {
+    result.get(question) == if question == erased { none } else { @get(question) }
+  }
+
+  var slots = copy @slots
+  slots[Int(erased)] = none
+  Answers { slots }
+}
+
+pub fn combined(household: Answers, own: Answers) -> Answers {
+  claim every question: Question {
+    result.get(question)
+      == if question.scope is :household { household.get(question) } else { own.get(question) }
+  }
+
+  slots = Question.all.map(question => if question.scope is :household {
+    household.get(question)
+  } else {
+    own.get(question)
+  })
+
+  Answers { slots }
 }

@@ -1,0 +1,93 @@
+// One family: the answers that its children share, and each child's own.
+import ./answers { Answer, Answers, combined }
+import ./questions { Question }
+
+// The number stands in for a name, and doesn't change when a sibling is removed.
+pub type Child { pub readonly number: Int, pub readonly name: Text = "", own: Answers = Answers() }
+
+pub fn Child.label(self) -> Text {
+  if @name.is_blank() { "Child {@number}" } else { @name.trim() }
+}
+
+pub type Family { household: Answers, pub readonly children: List<Child> }
+  claim @children.size >= 1
+
+pub fn Family.new() -> Family {
+  claim result.children.size == 1 and result.children[0].name == ""
+  claim every question: Question { result.answer(0, question) is none }
+
+  Family { household: Answers(), children: [Child { number: 1 }] }
+}
+
+// Here and below, `child` is a position in `children`.
+pub fn Family.answers_for(self, child: Int) -> Answers {
+  combined(@household, @children[child].own)
+}
+
+fn Family.answer(self, child: Int, question: Question) -> Answer? {
+  @answers_for(child).get(question)
+}
+
+spec fn reaches(question: Question, child: Int, other: Int) -> Bool {
+  other == child or question.scope is :household
+}
+
+pub fn Family.record(edit self, child: Int, answer: Answer) {
+  require 0 <= child < @children.size
+  claim @children.size == old @children.size
+  claim every other in 0..@children.size {
+    every question: Question {
+      if question == answer.question() and reaches(question, child, other) {
+        @answer(other, question) == some(answer)
+      } else {
+        @answer(other, question) == (old self).answer(other, question)
+      }
+    }
+  }
+
+  match answer.question().scope {
+    :household => @household = @household.plus(answer)
+    :child => @children[child].own = @children[child].own.plus(answer)
+  }
+}
+
+pub fn Family.erase(edit self, child: Int, erased: Question) {
+  require 0 <= child < @children.size
+  claim @children.size == old @children.size
+  claim every other in 0..@children.size {
+    every question: Question {
+      if question == erased and reaches(question, child, other) {
+        @answer(other, question) is none
+      } else {
+        @answer(other, question) == (old self).answer(other, question)
+      }
+    }
+  }
+
+  match erased.scope {
+    :household => @household = @household.without(erased)
+    :child => @children[child].own = @children[child].own.without(erased)
+  }
+}
+
+pub fn Family.add_sibling(edit self) {
+  spec sibling = old @children.size
+  claim @children.size == sibling + 1
+  claim @household == old @household and @children[..sibling] == old @children
+  claim every question: Question {
+    @answer(sibling, question)
+      == if question.scope is :household { @answer(0, question) } else { none }
+  }
+
+  @children.push(Child { number: @children[@children.size - 1].number + 1 })
+}
+
+pub fn Family.remove(edit self, child: Int) {
+  require 0 <= child < @children.size and @children.size >= 2
+  claim @household == old @household
+  claim @children == (old @children)[..child] + (old @children)[child + 1..]
+
+  _ = @children.remove(child)
+}
+
+pub fn Family.rename(edit self, child: Int, name: Str) { @children[child].name = name }
