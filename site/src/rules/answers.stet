@@ -10,6 +10,14 @@ pub fn Answer.question(self) -> Question {
   }
 }
 
+pub fn Answer.label(self) -> Text {
+  match self {
+    :chose(choice) => choice.label
+    :dont_know(_) => "Don’t know"
+    :rather_not_say(_) => "Rather not say"
+  }
+}
+
 // Each question has a slot, which can only hold an answer to that question.
 pub type Answers { slots: List<Answer?> }
   claim @slots.size == Question.all.size

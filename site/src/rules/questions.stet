@@ -15,6 +15,17 @@ pub table Question | scope: Scope | is_delicate: Bool | prompt: Str {
   custody          | :child       | true              | "Who has custody of this child?"
 }
 
+// A line for the clerk, which isn't read aloud.
+pub table hint(question: Question) -> Str {
+  :enrolled             => "Any earlier year counts, even Pre-K."
+  :area                 => "The Linden zone runs from the river to the railway. No address is needed."
+  :employer             => "Any Millbrook school or office counts, full time or part time."
+  :grade                => "Pre-K starts at four and kindergarten at five, counted on September 1."
+  :schooling            => "If it was a mix, go by most of the year."
+  :bill or :certificate => "Plenty of families haven’t. There’s no need to ask why."
+  :housing or :custody  => "Don’t read it aloud. They tap an answer, and it’s hidden at once."
+}
+
 pub table Choice  | question: Question | label: Str {
   new_here        | :enrolled          | "No, new here"
   returning       | :enrolled          | "Yes, returning"

@@ -1,0 +1,19 @@
+// What the page tests do with the tablet, and what they read from it.
+import test_tabs { BrowserTab, css, open_tab, wait }
+import ./visit { fade_time }
+
+pub fn tap(tab: BrowserTab, labels: [Str]) {
+  for label in labels {
+    tab.click(label)
+    wait(fade_time)
+  }
+}
+
+pub fn heading(tab: BrowserTab) -> Text { tab.texts(css("main h1")).join(" | ") }
+
+// Stops at the first of the two questions about papers.
+pub fn new_kindergartner() -> BrowserTab {
+  tab = open_tab("/")
+  tap(tab, ["No, new here", "The Linden zone", "Kindergarten"])
+  tab
+}
