@@ -1,7 +1,7 @@
 .tablet {
   --edge: clamp(1rem, 3vw, 2.5rem);
   display: grid;
-  grid-template: "header" auto "main" 1fr / minmax(0, 1fr);
+  grid-template: "header" auto "main" 1fr "branch" auto / minmax(0, 1fr);
   min-height: 100dvh;
 }
 
@@ -37,3 +37,5 @@ main {
   width: min(100%, 62rem);
   padding: 1.1rem var(--edge);
 }
+
+.branch { grid-area: branch }

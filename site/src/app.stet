@@ -1,4 +1,5 @@
 import icons { Icon }
+import ./views/branch { Branch }
 import ./views/question { SpokenQuestion }
 import ./visit
 
@@ -11,6 +12,7 @@ view Page() {
       </div>
     </header>
     <main><Scene/></main>
+    <Branch class="branch"/>
   </div>
 }
 

@@ -17,3 +17,5 @@ pub fn new_kindergartner() -> BrowserTab {
   tap(tab, ["No, new here", "The Linden zone", "Kindergarten"])
   tab
 }
+
+pub fn routes_shown(tab: BrowserTab) -> List<Text> { tab.texts(css(".route:not(.out) span")) }

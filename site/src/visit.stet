@@ -3,6 +3,7 @@
 import ./rules/admissions_key { next_step }
 import ./rules/answers { Answer }
 import ./rules/family { Family }
+import ./rules/routes { remaining }
 
 // A new screen puts new buttons under the finger, so it ignores taps while it fades in.
 pub const fade_time = 300ms
@@ -14,6 +15,10 @@ pub var current = 0
 
 pub live child_label = @family.children[@current].label()
 pub live step = next_step(@family.answers_for(@current))
+pub live spoken = @family.answers_for(@current).spoken()
+
+// If a card's answer shrank a route, anyone watching could work out what it was.
+pub live shown_routes = remaining(@spoken)
 
 action fade_in() {
   restart if running
