@@ -1,9 +1,14 @@
 import icons { Icon }
 import ./views/branch { Branch }
+import ./views/card { ParentsSide, TurnTheTablet }
 import ./views/question { SpokenQuestion }
 import ./visit
 
 view Page() {
+  if visit.card is some(card) { <ParentsSide card={card}/> } else { <ClerksSide/> }
+}
+
+view ClerksSide() {
   <div class="tablet">
     <header>
       <div class="school">
@@ -19,7 +24,7 @@ view Page() {
 view Scene() {
   match visit.step {
     :ask_aloud(question) => <SpokenQuestion key={question} question={question}/>
-    :show_card(_) => <h1>"Turn the tablet toward the parent."</h1>
+    :show_card(question) => <TurnTheTablet question={question}/>
     :go_to_desk(route) => <h1>"Desk {route.desk.number}, {route.desk.place}"</h1>
     :go_indoors => <h1>"Let’s finish this indoors."</h1>
   }

@@ -1,5 +1,6 @@
 // What the page tests do with the tablet, and what they read from it.
 import test_tabs { BrowserTab, css, open_tab, wait }
+import ./rules/questions { Choice }
 import ./visit { fade_time }
 
 pub fn tap(tab: BrowserTab, labels: [Str]) {
@@ -19,3 +20,14 @@ pub fn new_kindergartner() -> BrowserTab {
 }
 
 pub fn routes_shown(tab: BrowserTab) -> List<Text> { tab.texts(css(".route:not(.out) span")) }
+
+pub fn with_no_papers() -> BrowserTab {
+  tab = new_kindergartner()
+  tap(tab, ["Not with me", "Not with me"])
+  tab
+}
+
+pub fn answer_cards(tab: BrowserTab, choices: [Choice]) {
+  tap(tab, ["Show the card"])
+  for choice in choices { tap(tab, [choice.label, "Continue"]) }
+}

@@ -1,11 +1,14 @@
 // The routes, as leaves on a branch. One that's ruled out shrinks to a bud.
+import ../rules/admissions_key { Step }
 import ../rules/routes { Route }
 import ../visit
 import ./leaf { Leaf }
 
 pub view Branch(...section) {
   <section aria-labelledby="routes-left" ...>
-    <h2 id="routes-left" class="eyebrow" aria-live="polite">{caption(visit.shown_routes.size)}</h2>
+    <h2 id="routes-left" class="eyebrow" aria-live="polite">
+      {caption(visit.shown_routes.size, visit.step)}
+    </h2>
     <ul>
       for route in Route.all {
         is_out = not visit.shown_routes.has(route)
@@ -21,6 +24,8 @@ pub view Branch(...section) {
   </section>
 }
 
-fn caption(count: Int) -> Text {
-  if count == 1 { "One route fits" } else { "{count} of {Route.all.size} routes still possible" }
+fn caption(count: Int, step: Step) -> Text {
+  if count == 1 { return "One route fits" }
+  if step is :go_to_desk(_) { return "Settled quietly, as one of these {count}" }
+  "{count} of {Route.all.size} routes still possible"
 }

@@ -1,17 +1,12 @@
 // One large question, for the clerk to read aloud.
-import icons { Icon }
 import ../rules/answers { Answer }
 import ../rules/questions { Question, hint }
 import ../visit
+import ./about { About }
 
 pub view SpokenQuestion(question: Question) {
   <section class="scene">
-    <p class="eyebrow">
-      match question.scope {
-        :household => { <Icon name={icons.house}/> "About the household" }
-        :child => { <Icon name={icons.backpack}/> "About {visit.child_label}" }
-      }
-    </p>
+    <About scope={question.scope}/>
     <h1 tabindex="-1" autofocus>{question.prompt}</h1>
     <p class="lead">{hint(question)}</p>
     <div class="choices">

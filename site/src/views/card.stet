@@ -1,0 +1,67 @@
+// A delicate question: the clerk's cue to turn the tablet, and the card that the parent then sees.
+import icons { Icon }
+import widgets/dialog
+import ../rules/answers { Answer }
+import ../rules/questions { Choice, Question, hint }
+import ../visit { Card }
+import ./about { About }
+
+// This side faces the line, so it doesn't say what the card asks.
+pub view TurnTheTablet(question: Question) {
+  <section class="scene cue">
+    <div class="card-back"><Icon name={icons.leaf}/></div>
+    <div class="scene">
+      <p class="eyebrow"><Icon name={icons.volume_x}/>"A quiet question"</p>
+      <h1 tabindex="-1" autofocus>"Turn the tablet toward the parent."</h1>
+      <p class="lead">{hint(question)}</p>
+      <button class="primary large" on.click={visit.show_card()}>"Show the card"</button>
+    </div>
+  </section>
+}
+
+pub view ParentsSide(card: Card) {
+  <dialog.AlertDialog
+    class="parents-side dark"
+    aria-label="Quiet card"
+    on.close={visit.put_card_away()}
+  >
+    match card {
+      :asking(question, choices) => <Asking question={question} choices={choices}/>
+      :answered => <Answered/>
+    }
+  </dialog.AlertDialog>
+}
+
+view Asking(question: Question, choices: [Choice]) {
+  <div class="face">
+    <About scope={question.scope}/>
+    <h1 tabindex="-1" autofocus>{question.prompt}</h1>
+    <p class="muted">
+      "Just tap, with no need to speak. Your child can apply whatever you answer."
+    </p>
+    <div class="choices">
+      for choice in choices {
+        <Reply answer={:chose(choice)}/>
+      }
+    </div>
+    <div class="holding-back">
+      <Reply answer={:dont_know(question)}/>
+      <Reply answer={:rather_not_say(question)}/>
+    </div>
+  </div>
+  <div class="margin">
+    <button class="ghost" on.click={visit.put_card_away()}>"Close without answering"</button>
+  </div>
+}
+
+view Reply(answer: Answer) {
+  <button class="reply" on.click={visit.answer_card(answer)}>{answer.label()}</button>
+}
+
+view Answered() {
+  <div class="scene answered">
+    <div class="card-back"><Icon name={icons.eye_off}/></div>
+    <h1 tabindex="-1" autofocus>"Thank you. Your answer is hidden."</h1>
+    <button class="primary large" on.click={visit.show_card()}>"Continue"</button>
+  </div>
+}

@@ -1,0 +1,76 @@
+import test_tabs { css, wait }
+import ../clerk { answer_cards, heading, routes_shown, tap, with_no_papers }
+
+with test_tabs
+
+test "a delicate question shows only on the card" {
+  tab = with_no_papers()
+  expect heading(tab) == "Turn the tablet toward the parent."
+  expect not tab.is_visible(Question.housing.prompt)
+  tap(tab, ["Show the card"])
+  expect tab.is_visible(Question.housing.prompt)
+  expect routes_shown(tab).is_empty()
+}
+
+test "the screen is the same at once, whatever was tapped" {
+  tab = with_no_papers()
+  tap(tab, ["Show the card"])
+  tab.click(
+    each(Choice.own_home.label, Choice.temporary_home.label, "Don’t know", "Rather not say")
+  )
+  expect tab.texts(css("h1, p, button")) == ["Thank you. Your answer is hidden.", "Continue"]
+}
+
+test "a card settles the desk, and moves no leaf" {
+  tab = with_no_papers()
+  answer_cards(tab, [:own_home, :foster_carer])
+  expect heading(tab) == "Desk 1, by the flagpole"
+  expect routes_shown(tab)
+    == ["Kindergarten", "Address to follow", "Other papers", "Records to follow"]
+  expect tab.texts(css("#routes-left")) == ["Settled quietly, as one of these 4"]
+}
+
+test "holding back on a card leads indoors" {
+  tab = with_no_papers()
+  tap(tab, ["Show the card", each("Don’t know", "Rather not say"), "Continue"])
+  expect heading(tab) == "Let’s finish this indoors."
+}
+
+test "a card that's closed unanswered comes up again" {
+  tab = with_no_papers()
+  tap(tab, ["Show the card", "Close without answering", "Show the card"])
+  expect tab.is_visible(Question.housing.prompt)
+  tab.press("escape")
+  expect heading(tab) == "Turn the tablet toward the parent."
+}
+
+test "a double tap that opens the card doesn't answer it" {
+  tab = with_no_papers()
+  tab.click("Show the card")
+  tab.click("Rather not say")
+  expect tab.is_visible(Question.housing.prompt)
+}
+
+test "either choice may come first" {
+  tab = with_no_papers()
+  var firsts = Set<Text>()
+  for _ in 0..16 {
+    tap(tab, ["Show the card"])
+    _ = firsts.add(tab.texts(css(".choices button"))[0])
+    tap(tab, ["Close without answering"])
+  }
+
+  expect firsts.size == 2
+}
+
+test "a choice doesn't move under the pointer" {
+  tab = with_no_papers()
+  tap(tab, ["Show the card"])
+  wait(1s)
+  reply = Choice.temporary_home.label
+  at_rest = tab.bounding_box(reply)
+  tab.point_at(reply, 40.0, 30.0)
+  tab.pointer_down()
+  wait(1s)
+  expect tab.bounding_box(reply) == at_rest
+}
