@@ -1,6 +1,7 @@
 import icons { Icon }
 import ./views/branch { Branch }
 import ./views/card { ParentsSide, TurnTheTablet }
+import ./views/outcome { GoIndoors, GoToDesk }
 import ./views/question { SpokenQuestion }
 import ./visit
 
@@ -25,7 +26,7 @@ view Scene() {
   match visit.step {
     :ask_aloud(question) => <SpokenQuestion key={question} question={question}/>
     :show_card(question) => <TurnTheTablet question={question}/>
-    :go_to_desk(route) => <h1>"Desk {route.desk.number}, {route.desk.place}"</h1>
-    :go_indoors => <h1>"Let’s finish this indoors."</h1>
+    :go_to_desk(route) => <GoToDesk route={route}/>
+    :go_indoors => <GoIndoors/>
   }
 }

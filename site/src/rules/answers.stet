@@ -35,6 +35,10 @@ pub fn Answers.get(self, question: Question) -> Answer? { @slots[Int(question)] 
 
 pub fn Answers.has(self, question: Question) -> Bool { @get(question) is not none }
 
+pub fn Answers.include(self, choice: Choice) -> Bool {
+  @get(choice.question) == some(Answer.chose(choice))
+}
+
 // Whether the choice could still be the truth. Only choosing another one says that it isn't.
 pub fn Answers.allow(self, choice: Choice) -> Bool {
   if @get(choice.question) is some(:chose(chosen)) { chosen == choice } else { true }

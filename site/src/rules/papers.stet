@@ -1,0 +1,34 @@
+// The papers to have ready.
+import ./answers { Answers }
+import ./questions { Choice, Question }
+
+// A paper is listed once all of its reasons have been given. None of those is delicate: "any
+// official paper" covers a court order as well as it does an insurance card.
+pub table Paper  | label: Str                                | reasons: [Choice] {
+  photo_id       | "Your photo ID"                           | []
+  contacts       | "Two emergency contacts"                  | [:returning]
+  vaccinations   | "Vaccination record"                      | [:new_here]
+  bill           | "Lease or utility bill"                   | [:new_here, :has_bill]
+  any_mail       | "Any mail in your name, if you have some" | [:new_here, :no_bill]
+  certificate    | "Birth certificate"                       | [:new_here, :has_certificate]
+  any_record     | "Any official paper that names the child" | [:new_here, :no_certificate]
+  report_card    | "Last report card"                        | [:new_here, :in_zone, :grade_school, :in_english]
+  school_records | "School records, in any language"         | [:new_here, :in_zone, :grade_school, :other_language]
+  work_sample    | "A sample of the child’s writing"         | [:new_here, :in_zone, :grade_school, :at_home]
+  zone_letter    | "Letter from your zoned school"           | [:new_here, :in_district]
+  staff_badge    | "District staff badge"                    | [:new_here, :out_of_town, :staff]
+  release_letter | "Letter from your own district"           | [:new_here, :out_of_town, :not_staff]
+}
+
+pub fn papers_for(answers: Answers) -> List<Paper> {
+  Paper.all.filter(paper => paper.reasons.all(reason => answers.include(reason)))
+}
+
+// Two families who have said the same things aloud are asked for the same papers.
+pub proof fn cards_never_change_the_papers(one: Answers, other: Answers) {
+  require every question: Question {
+    question.is_delicate or one.get(question) == other.get(question)
+  }
+
+  claim papers_for(one) == papers_for(other)
+}

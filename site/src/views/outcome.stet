@@ -1,0 +1,53 @@
+// Where the key ends for one child: at a desk, or indoors.
+import icons { Icon }
+import ../rules/papers { Paper, papers_for }
+import ../rules/routes { Route }
+import ../visit
+
+// The route itself isn't named, since a card may have settled it.
+pub view GoToDesk(route: Route) {
+  <section class="ticket">
+    <header>
+      <div>
+        <p class="eyebrow">"For {visit.child_label}"</p>
+        <h1 tabindex="-1" autofocus>
+          "Desk {route.desk.number}, " <small>{route.desk.place}</small>
+        </h1>
+      </div>
+      <p class="form">"Form " <strong>{route.form}</strong></p>
+    </header>
+    <div class="details">
+      <PaperList papers={papers_for(visit.spoken)}/>
+    </div>
+  </section>
+}
+
+pub view GoIndoors() {
+  <section class="ticket">
+    <header>
+      <div>
+        <p class="eyebrow">"For {visit.child_label}"</p>
+        <h1 tabindex="-1" autofocus>"Let’s finish this indoors."</h1>
+      </div>
+    </header>
+    <div class="details">
+      <h2 class="eyebrow">"A private conversation"</h2>
+      <p>
+        "Go in by the front door, to the Welcome Room on your left. Someone there will sit down with you and find the right form."
+      </p>
+      <p class="muted">
+        "More than one route could fit, which is common. Bring whatever papers you have."
+      </p>
+    </div>
+  </section>
+}
+
+view PaperList(papers: [Paper]) {
+  <h2 class="eyebrow">"Have ready"</h2>
+  <ul class="papers">
+    for paper in papers {
+      <li><Icon name={icons.file_text}/>{paper.label}</li>
+    }
+  </ul>
+  <p class="muted">"Missing something? Go anyway."</p>
+}
