@@ -1,5 +1,6 @@
 .ticket {
   display: grid;
+  grid-template-columns: 1.1fr 1fr;
   border: 1px solid var(--line);
   border-radius: 24px;
   background: var(--sheet);
@@ -40,3 +41,8 @@ p { margin: 0 }
 .papers { display: grid; gap: 0.5rem; margin: 0; padding: 0; list-style: none }
 .papers li { display: flex; gap: 0.6rem; margin: 0; line-height: 1.25 }
 .papers :global(svg) { flex: none; margin-top: 0.1em; color: var(--primary-text) }
+
+@media (max-width: 560px) {
+  .ticket { grid-template-columns: minmax(0, 1fr) }
+  header, .details { padding-inline: 1rem }
+}

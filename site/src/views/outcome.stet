@@ -3,6 +3,7 @@ import icons { Icon }
 import ../rules/papers { Paper, papers_for }
 import ../rules/routes { Route }
 import ../visit
+import ./yard { Yard }
 
 // The route itself isn't named, since a card may have settled it.
 pub view GoToDesk(route: Route) {
@@ -19,6 +20,7 @@ pub view GoToDesk(route: Route) {
     <div class="details">
       <PaperList papers={papers_for(visit.spoken)}/>
     </div>
+    <Yard desks={[route.desk]}/>
   </section>
 }
 
@@ -39,6 +41,7 @@ pub view GoIndoors() {
         "More than one route could fit, which is common. Bring whatever papers you have."
       </p>
     </div>
+    <Yard desks={[]} goes_indoors={true}/>
   </section>
 }
 
