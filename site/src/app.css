@@ -1,7 +1,7 @@
 .tablet {
   --edge: clamp(1rem, 3vw, 2.5rem);
   display: grid;
-  grid-template: "header" auto "main" 1fr "branch" auto / minmax(0, 1fr);
+  grid-template: "header" auto "main" 1fr "branch" auto "notes" auto / minmax(0, 1fr);
   min-height: 100dvh;
 }
 
@@ -39,3 +39,12 @@ main {
 }
 
 .branch { grid-area: branch }
+.notes { grid-area: notes; padding: 1rem var(--edge) }
+
+@media (min-width: 941px) {
+  .tablet {
+    grid-template: "header header" auto "main notes" 1fr "branch branch" auto / minmax(0, 1fr) 16rem;
+  }
+
+  .notes { padding: 1rem 1rem 0.5rem; border-left: 1px solid var(--line) }
+}

@@ -1,6 +1,7 @@
 import icons { Icon }
 import ./views/branch { Branch }
 import ./views/card { ParentsSide, TurnTheTablet }
+import ./views/notes { Notes }
 import ./views/outcome { GoIndoors, GoToDesk }
 import ./views/question { SpokenQuestion }
 import ./visit
@@ -19,6 +20,7 @@ view ClerksSide() {
     </header>
     <main><Scene/></main>
     <Branch class="branch"/>
+    <Notes class="notes"/>
   </div>
 }
 

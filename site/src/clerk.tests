@@ -31,3 +31,7 @@ pub fn answer_cards(tab: BrowserTab, choices: [Choice]) {
   tap(tab, ["Show the card"])
   for choice in choices { tap(tab, [choice.label, "Continue"]) }
 }
+
+pub fn own_notes(tab: BrowserTab) -> List<Text> { tab.texts(css(".own .note")) }
+
+pub fn household_notes(tab: BrowserTab) -> List<Text> { tab.texts(css(".household .note")) }

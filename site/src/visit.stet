@@ -1,9 +1,9 @@
 // The clerk's visit with one family. The family itself is private to this file, so that no view can
 // draw a card's answer.
-import ./rules/admissions_key { next_step }
+import ./rules/admissions_key { Step, next_step }
 import ./rules/answers { Answer }
 import ./rules/family { Family }
-import ./rules/questions { Choice, Question }
+import ./rules/questions { Choice, Question, Scope }
 import ./rules/routes { remaining }
 
 // A new screen puts new buttons under the finger, so it ignores taps while it fades in.
@@ -18,12 +18,29 @@ var family = Family()
 pub var current = 0
 pub var card: Card? = none
 
+// A spoken question whose answer the clerk has gone back to.
+pub var reopened: Question? = none
+
 pub live child_label = @family.children[@current].label()
-pub live step = next_step(@family.answers_for(@current))
-pub live spoken = @family.answers_for(@current).spoken()
+live answers = @family.answers_for(@current)
+
+pub live step = if @reopened is some(question) {
+  Step.ask_aloud(question)
+} else {
+  next_step(@answers)
+}
+
+pub live spoken = @answers.spoken()
+
+pub live answered_cards =
+  Question.all.filter(question => question.is_delicate and @answers.has(question))
 
 // If a card's answer shrank a route, anyone watching could work out what it was.
 pub live shown_routes = remaining(@spoken)
+
+pub fn subject(scope: Scope) -> Text {
+  if scope is :household { "the household" } else { @child_label }
+}
 
 action fade_in() {
   restart if running
@@ -39,7 +56,21 @@ fn take_tap() -> Bool {
 }
 
 pub fn answer_aloud(answer: Answer) {
-  if take_tap() { @family.record(@current, answer) }
+  if not take_tap() { return }
+  @family.record(@current, answer)
+  @reopened = none
+}
+
+pub fn reopen(question: Question) {
+  require not question.is_delicate
+
+  @reopened = question
+}
+
+pub fn erase(question: Question) {
+  fade_in()
+  @family.erase(@current, question)
+  @reopened = none
 }
 
 // Shows the card that the key calls for, or the clerk's side if it calls for none.

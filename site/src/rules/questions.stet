@@ -15,6 +15,17 @@ pub table Question | scope: Scope | is_delicate: Bool | prompt: Str {
   custody          | :child       | true              | "Who has custody of this child?"
 }
 
+pub table topic(question: Question) -> Str {
+  :enrolled            => "At Linden before"
+  :area                => "Coming from"
+  :employer            => "Works for the district"
+  :grade               => "Starting"
+  :schooling           => "Last year"
+  :bill                => "Lease or bill"
+  :certificate         => "Birth certificate"
+  :housing or :custody => "A quiet question"
+}
+
 // A line for the clerk, which isn't read aloud.
 pub table hint(question: Question) -> Str {
   :enrolled             => "Any earlier year counts, even Pre-K."

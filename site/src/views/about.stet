@@ -5,9 +5,7 @@ import ../visit
 // The line above a heading that says who it concerns.
 pub view About(scope: Scope) {
   <p class="eyebrow">
-    match scope {
-      :household => { <Icon name={icons.house}/> "About the household" }
-      :child => { <Icon name={icons.backpack}/> "About {visit.child_label}" }
-    }
+    <Icon name={if scope is :household { icons.house } else { icons.backpack }}/>
+    "About {visit.subject(scope)}"
   </p>
 }

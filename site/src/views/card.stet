@@ -2,7 +2,7 @@
 import icons { Icon }
 import widgets/dialog
 import ../rules/answers { Answer }
-import ../rules/questions { Choice, Question, hint }
+import ../rules/questions { Choice, Question, hint, topic }
 import ../visit { Card }
 import ./about { About }
 
@@ -11,7 +11,7 @@ pub view TurnTheTablet(question: Question) {
   <section class="scene cue">
     <div class="card-back"><Icon name={icons.leaf}/></div>
     <div class="scene">
-      <p class="eyebrow"><Icon name={icons.volume_x}/>"A quiet question"</p>
+      <p class="eyebrow"><Icon name={icons.volume_x}/>{topic(question)}</p>
       <h1 tabindex="-1" autofocus>"Turn the tablet toward the parent."</h1>
       <p class="lead">{hint(question)}</p>
       <button class="primary large" on.click={visit.show_card()}>"Show the card"</button>

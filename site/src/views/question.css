@@ -36,6 +36,8 @@ button {
   font-size: 1.05rem;
 }
 
+.scene button[aria-current="true"] { background: var(--primary); color: var(--primary-foreground) }
+
 @media (max-width: 560px) {
   .choices { grid-auto-flow: row }
   .choices button { min-height: 3.5rem; font-size: 1.15rem }

@@ -1,4 +1,5 @@
 // One large question, for the clerk to read aloud.
+import icons { Icon }
 import ../rules/answers { Answer }
 import ../rules/questions { Question, hint }
 import ../visit
@@ -8,7 +9,13 @@ pub view SpokenQuestion(question: Question) {
   <section class="scene">
     <About scope={question.scope}/>
     <h1 tabindex="-1" autofocus>{question.prompt}</h1>
-    <p class="lead">{hint(question)}</p>
+    <p class="lead">
+      if visit.reopened is none {
+        {hint(question)}
+      } else {
+        "Tap another answer to change it, or the same one to keep it."
+      }
+    </p>
     <div class="choices">
       for choice in question.choices() {
         <Reply answer={:chose(choice)}/>
@@ -22,5 +29,10 @@ pub view SpokenQuestion(question: Question) {
 }
 
 view Reply(answer: Answer) {
-  <button on.click={visit.answer_aloud(answer)}>{answer.label()}</button>
+  is_given = visit.spoken.get(answer.question()) == some(answer)
+
+  <button aria-current={is_given} on.click={visit.answer_aloud(answer)}>
+    if is_given { <Icon name={icons.check}/> }
+    {answer.label()}
+  </button>
 }

@@ -1,0 +1,29 @@
+aside {
+  display: grid;
+  grid-template-columns: repeat(auto-fit, minmax(10rem, 1fr));
+  align-content: start;
+  align-items: start;
+  gap: 0.9rem 1.5rem;
+}
+
+section { display: grid; grid-template-columns: minmax(0, 1fr) }
+section h2 { margin-bottom: 0.35rem }
+section p { margin: 0.2rem 0 0.6rem; font-size: 0.88rem; line-height: 1.35 }
+
+.note {
+  display: flex;
+  align-items: center;
+  justify-content: space-between;
+  gap: 0.5rem;
+  width: 100%;
+  padding: 0.15rem 0.6rem;
+  border-radius: 10px;
+  font-size: 0.94rem;
+  line-height: 1.2;
+  text-align: start;
+}
+
+.note small { display: block; font-size: 0.74rem }
+.note small, .note :global(svg) { flex: none; color: var(--muted-foreground) }
+.note[aria-current="true"] { background: var(--sheet); box-shadow: 0 0 0 2px var(--primary-text) }
+.sealed { background: var(--wash) }

@@ -1,0 +1,69 @@
+// The clerk's notes: what has been said aloud so far, with each answer a button that reopens it.
+import icons { Icon }
+import widgets/dialog
+import ../rules/questions { Question, Scope, topic }
+import ../visit
+
+pub view Notes(...aside) {
+  <aside aria-label="Answers so far" ...>
+    <section class="own">
+      <h2 class="eyebrow"><Icon name={icons.backpack}/>"This child"</h2>
+      <Said scope={:child} if_empty="Answers collect here. Tap one to change it."/>
+    </section>
+    <section class="household">
+      <h2 class="eyebrow"><Icon name={icons.house}/>"Household"</h2>
+      <Said scope={:household} if_empty="These are asked once, and kept for siblings."/>
+    </section>
+    if not visit.answered_cards.is_empty() { <HiddenAnswers/> }
+  </aside>
+}
+
+view Said(scope: Scope, if_empty: Str) {
+  live said = Question.all
+    .filter(question => question.scope == scope)
+    .filter_map(question => visit.spoken.get(question))
+
+  if @said.is_empty() { <p class="muted">{if_empty}</p> }
+  for answer in @said key answer.question() {
+    question = answer.question()
+    <button
+      class="plain note"
+      aria-current={visit.reopened == some(question)}
+      on.click={visit.reopen(question)}
+    >
+      <span><small>"{topic(question)} "</small>{answer.label()}</span>
+      <Icon name={icons.pencil}/>
+    </button>
+  }
+}
+
+// This is one row however many cards were answered, since even their number says something.
+view HiddenAnswers() {
+  var is_erasing = false
+
+  fn erase(question: Question) {
+    @is_erasing = false
+    visit.erase(question)
+  }
+
+  <button class="plain note sealed" on.click={@is_erasing = true}>
+    <span><small>"Quiet questions "</small>"Hidden"</span>
+    <Icon name={icons.eye_off}/>
+  </button>
+  if @is_erasing {
+    <dialog.Dialog aria-label="Erase a hidden answer" on.close={@is_erasing = false}>
+      <div class="stack">
+        <h2>"Tapped the wrong thing?"</h2>
+        <p>
+          "A card’s answer can’t be shown, but it can be erased. If the route still depends on it, the card comes up again."
+        </p>
+        for question in visit.answered_cards {
+          <button on.click={erase(question)}>
+            "Erase the answer about {visit.subject(question.scope)}"
+          </button>
+        }
+        <button class="primary" autofocus on.click={@is_erasing = false}>"Erase nothing"</button>
+      </div>
+    </dialog.Dialog>
+  }
+}

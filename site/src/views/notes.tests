@@ -1,0 +1,48 @@
+import test_tabs { css }
+import ../clerk {
+  answer_cards, heading, household_notes, new_kindergartner, own_notes, tap, with_no_papers,
+}
+
+with test_tabs
+
+test "the notes list what was said aloud, and nothing from a card" {
+  tab = with_no_papers()
+  answer_cards(tab, [:own_home, :guardian])
+  expect own_notes(tab)
+    == ["At Linden before No, new here", "Starting Kindergarten", "Birth certificate Not with me"]
+  expect household_notes(tab) == ["Coming from The Linden zone", "Lease or bill Not with me"]
+}
+
+test "a reopened question marks its answer, and keeping that changes nothing" {
+  tab = new_kindergartner()
+  before = tab.texts(css("body"))
+  tap(tab, ["Starting Kindergarten"])
+  expect tab.texts(css("main [aria-current=true]")) == ["Kindergarten"]
+  tap(tab, [css("main button", text: "Kindergarten")])
+  expect tab.texts(css("body")) == before
+}
+
+test "a changed answer brings up only the questions that it makes necessary" {
+  tab = new_kindergartner()
+  tap(tab, ["Yes, it’s here", "Yes, it’s here", "Coming from The Linden zone", "Outside Millbrook"])
+  expect heading(tab) == "Does anyone at home work for the school district?"
+  tap(tab, ["No"])
+  expect tab.is_visible("E-43")
+}
+
+test "papers that turn up make the card unnecessary" {
+  tab = with_no_papers()
+  tap(tab, ["Lease or bill Not with me", "Yes, it’s here"])
+  tap(tab, ["Birth certificate Not with me", "Yes, it’s here"])
+  expect tab.is_visible("E-33")
+}
+
+test "a wrong tap on one card can be erased, without asking the other again" {
+  tab = with_no_papers()
+  answer_cards(tab, [:own_home, :foster_carer])
+  tap(tab, ["Quiet questions Hidden", "Erase nothing"])
+  expect tab.is_visible("E-12")
+  tap(tab, ["Quiet questions Hidden", "Erase the answer about Child 1"])
+  answer_cards(tab, [:parent])
+  expect tab.is_visible("E-33")
+}
