@@ -1,9 +1,11 @@
-import icons { Icon }
+import widgets/dialog
+import widgets/tabs
 import ./views/branch { Branch }
 import ./views/card { ParentsSide, TurnTheTablet }
 import ./views/notes { Notes }
 import ./views/outcome { GoIndoors, GoToDesk }
 import ./views/question { SpokenQuestion }
+import ./views/top_bar { TopBar }
 import ./visit
 
 view Page() {
@@ -12,15 +14,11 @@ view Page() {
 
 view ClerksSide() {
   <div class="tablet">
-    <header>
-      <div class="school">
-        <span class="crest"><Icon name={icons.leaf}/></span>
-        <p><strong>"Linden School"</strong><small>"Admissions key"</small></p>
-      </div>
-    </header>
-    <main><Scene/></main>
+    <TopBar class="top-bar"/>
+    <main><tabs.Panel id="children"><Scene/></tabs.Panel></main>
     <Branch class="branch"/>
     <Notes class="notes"/>
+    <dialog.ConfirmDialog/>
   </div>
 }
 

@@ -3,6 +3,7 @@
 import ./rules/admissions_key { Step, next_step }
 import ./rules/answers { Answer }
 import ./rules/family { Family }
+import ./rules/plan { standings }
 import ./rules/questions { Choice, Question, Scope }
 import ./rules/routes { remaining }
 
@@ -21,6 +22,11 @@ pub var card: Card? = none
 // A spoken question whose answer the clerk has gone back to.
 pub var reopened: Question? = none
 
+pub live children = standings(@family)
+pub live is_begun = @family != Family()
+pub live is_finished = @children.all(child => child.step is :go_to_desk(_) | :go_indoors)
+
+pub live child_name = @family.children[@current].name
 pub live child_label = @family.children[@current].label()
 live answers = @family.answers_for(@current)
 
@@ -98,4 +104,29 @@ pub fn answer_card(answer: Answer) {
 pub fn put_card_away() {
   fade_in()
   @card = none
+}
+
+pub fn turn_to(child: Int) {
+  @current = child
+  @reopened = none
+}
+
+pub fn rename(name: Str) { @family.rename(@current, name) }
+
+pub fn add_sibling() {
+  if not take_tap() { return }
+  @family.add_sibling()
+  turn_to(@family.children.size - 1)
+}
+
+pub fn remove_child() {
+  fade_in()
+  @family.remove(@current)
+  turn_to(max(@current - 1, 0))
+}
+
+pub fn next_family() {
+  put_card_away()
+  @family = Family()
+  turn_to(0)
 }

@@ -7,7 +7,7 @@ import ../visit
 pub view Notes(...aside) {
   <aside aria-label="Answers so far" ...>
     <section class="own">
-      <h2 class="eyebrow"><Icon name={icons.backpack}/>"This child"</h2>
+      <ChildsName/>
       <Said scope={:child} if_empty="Answers collect here. Tap one to change it."/>
     </section>
     <section class="household">
@@ -16,6 +16,35 @@ pub view Notes(...aside) {
     </section>
     if not visit.answered_cards.is_empty() { <HiddenAnswers/> }
   </aside>
+}
+
+view ChildsName() {
+  fn remove() {
+    is_sure = await dialog.confirm(
+      "Remove {visit.child_label}?",
+      detail: "The household’s answers and the other children’s are kept.",
+      accept: "Remove",
+      is_destructive: true,
+    )
+    if is_sure { visit.remove_child() }
+  }
+
+  <div class="name">
+    <input
+      aria-label="Child’s first name"
+      placeholder="Child’s name (optional)"
+      autocomplete="off"
+      spellcheck="false"
+      maxlength="24"
+      value={visit.child_name}
+      on.input={visit.rename(value)}
+    />
+    if visit.children.size > 1 {
+      <button class="ghost icon" aria-label="Remove {visit.child_label}" on.click={await remove()}>
+        <Icon name={icons.trash_2}/>
+      </button>
+    }
+  </div>
 }
 
 view Said(scope: Scope, if_empty: Str) {

@@ -56,7 +56,9 @@ test "each route that a card settles has its desk and form" {
 }
 
 fn all_but_the_directions(tab: BrowserTab) -> Text {
-  tab.texts(css("body"))[0].replace(heading(tab), "").replace(tab.texts(css(".form"))[0], "")
+  (title, form) = (heading(tab), tab.texts(css(".form"))[0])
+  (desk, _) = title.cut(',')
+  tab.texts(css("body"))[0].replace(title, "").replace(desk, "").replace(form, "")
 }
 
 test "apart from the desk and the form, a result reads the same whatever was tapped" {

@@ -1,0 +1,82 @@
+import test_tabs { BrowserTab, css, open_tab }
+import ../clerk {
+  answer_cards, heading, household_notes, new_kindergartner, own_notes, tap, with_no_papers,
+}
+
+with test_tabs
+
+const name_field = "Child’s first name"
+
+fn child_tabs(tab: BrowserTab) -> List<Text> { tab.texts(css(".tab")) }
+
+fn two_children() -> BrowserTab {
+  tab = new_kindergartner()
+  tab.type(name_field, "Maya")
+  tap(tab, ["Yes, it’s here", "Yes, it’s here", "Add a sibling"])
+  tap(tab, ["No, new here", "Grades 1 to 5", "At school, in English", "Yes, it’s here"])
+  tab
+}
+
+test "a sibling starts with the household's answers, and none of the child's" {
+  tab = two_children()
+  tap(tab, ["Add a sibling"])
+  expect child_tabs(tab) == ["Maya Desk 3", "Child 2 Desk 2", "Child 3 In progress"]
+  expect household_notes(tab) == ["Coming from The Linden zone", "Lease or bill Yes, it’s here"]
+  expect own_notes(tab).is_empty() and tab.value(name_field) == ""
+}
+
+test "the household's card isn't shown twice, and doesn't shorten what a sibling is asked aloud" {
+  tab = with_no_papers()
+  answer_cards(tab, [:temporary_home])
+  tap(tab, ["Add a sibling", "No, new here", "Pre-K", "Yes, it’s here"])
+  expect tab.is_visible("E-22")
+}
+
+test "changing a child's own answer leaves the sibling alone" {
+  tab = two_children()
+  tap(tab, ["At Linden before No, new here", "Yes, returning"])
+  expect child_tabs(tab) == ["Maya Desk 3", "Child 2 Desk 1"]
+}
+
+test "changing the household's answer moves both children" {
+  tab = two_children()
+  tap(tab, ["Coming from The Linden zone", "Elsewhere in Millbrook"])
+  expect child_tabs(tab) == ["Maya Desk 4", "Child 2 Desk 4"]
+}
+
+test "a question that was reopened for one child doesn't follow the clerk to another" {
+  tab = two_children()
+  tap(tab, ["Starting Grades 1 to 5", "Maya Desk 3"])
+  expect heading(tab) == "Desk 3, beside the sandbox" and tab.value(name_field) == "Maya"
+}
+
+test "a double tap adds one sibling, who can be removed" {
+  tab = two_children()
+  tab.double_click("Add a sibling")
+  tap(tab, ["Remove Child 3", "Cancel", "Remove Child 3", "Remove"])
+  expect child_tabs(tab) == ["Maya Desk 3", "Child 2 Desk 2"]
+  tap(tab, ["Maya Desk 3", "Remove Maya", "Remove"])
+  expect child_tabs(tab) == ["Child 2 Desk 2"] and not tab.is_visible("Remove Child 2")
+}
+
+test "the next family finds the page as it was first opened" {
+  fresh = open_tab("/").texts(css("body"))
+  tab = with_no_papers()
+  tab.type(name_field, "Maya")
+  answer_cards(tab, [:own_home, :guardian])
+  tap(tab, ["Add a sibling", "Yes, returning", "Lease or bill Not with me", "Next family"])
+  expect tab.texts(css("body")) == fresh and tab.value(name_field) == ""
+
+  // The hidden answers have gone too, so both cards come up again.
+  tap(tab, ["No, new here", "Elsewhere in Millbrook", "Not with me", "Not with me"])
+  answer_cards(tab, [:own_home, :parent])
+  expect tab.is_visible("E-41")
+}
+
+test "leaving a family with an unfinished child asks first" {
+  tab = new_kindergartner()
+  tap(tab, ["Add a sibling", "Yes, returning", "Next family", "Stay"])
+  expect child_tabs(tab) == ["Child 1 In progress", "Child 2 Desk 1"]
+  tap(tab, ["Next family", "Clear and move on"])
+  expect child_tabs(tab) == ["Child 1 In progress"] and household_notes(tab).is_empty()
+}
