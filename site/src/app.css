@@ -22,8 +22,8 @@ main :global([role="tabpanel"]) { margin: 0; padding: 0 }
 
 @media (min-width: 941px) {
   .tablet {
-    grid-template: "header header" auto "main notes" 1fr "branch branch" auto / minmax(0, 1fr) 16rem;
+    grid-template: "header header" auto "main notes" 1fr "branch branch" auto / minmax(0, 1fr) auto;
   }
 
-  .notes { padding: 1rem 1rem 0.5rem; border-left: 1px solid var(--line) }
+  .notes { box-sizing: border-box; width: 17rem; padding: 1rem 1rem 0.5rem; border-left: 1px solid var(--line) }
 }

@@ -2,6 +2,7 @@ import widgets/dialog
 import widgets/tabs
 import ./views/branch { Branch }
 import ./views/card { ParentsSide, TurnTheTablet }
+import ./views/family_plan { FamilyPlan }
 import ./views/notes { Notes }
 import ./views/outcome { GoIndoors, GoToDesk }
 import ./views/question { SpokenQuestion }
@@ -15,9 +16,15 @@ view Page() {
 view ClerksSide() {
   <div class="tablet">
     <TopBar class="top-bar"/>
-    <main><tabs.Panel id="children"><Scene/></tabs.Panel></main>
-    <Branch class="branch"/>
-    <Notes class="notes"/>
+    <main>
+      <tabs.Panel id="children">
+        if visit.shows_everyone { <FamilyPlan/> } else { <Scene/> }
+      </tabs.Panel>
+    </main>
+    if not visit.shows_everyone {
+      <Branch class="branch"/>
+      <Notes class="notes"/>
+    }
     <dialog.ConfirmDialog/>
   </div>
 }

@@ -13,18 +13,22 @@ pub const fade_time = 300ms
 // What the parent sees while the tablet is turned. Once it's answered, it holds no trace of how.
 pub type Card = asking(Question, List<Choice>) | answered
 
+pub type Tab = child(position: Int) | everyone
+
 var family = Family()
 
 // The position of the child who is being asked about.
-pub var current = 0
+var current = 0
+pub var shows_everyone = false
 pub var card: Card? = none
 
 // A spoken question whose answer the clerk has gone back to.
 pub var reopened: Question? = none
 
+pub live selected_tab = if @shows_everyone { Tab.everyone } else { Tab.child(@current) }
 pub live children = standings(@family)
 pub live is_begun = @family != Family()
-pub live is_finished = @children.all(child => child.step is :go_to_desk(_) | :go_indoors)
+pub live is_finished = @children.all(child => child.place() is not none)
 
 pub live child_name = @family.children[@current].name
 pub live child_label = @family.children[@current].label()
@@ -106,8 +110,9 @@ pub fn put_card_away() {
   @card = none
 }
 
-pub fn turn_to(child: Int) {
-  @current = child
+pub fn turn_to(tab: Tab) {
+  if tab is :child(position) { @current = position }
+  @shows_everyone = tab is :everyone
   @reopened = none
 }
 
@@ -116,17 +121,17 @@ pub fn rename(name: Str) { @family.rename(@current, name) }
 pub fn add_sibling() {
   if not take_tap() { return }
   @family.add_sibling()
-  turn_to(@family.children.size - 1)
+  turn_to(:child(@family.children.size - 1))
 }
 
 pub fn remove_child() {
   fade_in()
   @family.remove(@current)
-  turn_to(max(@current - 1, 0))
+  turn_to(:child(max(@current - 1, 0)))
 }
 
 pub fn next_family() {
   put_card_away()
   @family = Family()
-  turn_to(0)
+  turn_to(:child(0))
 }

@@ -35,6 +35,7 @@ p { margin: 0 }
 
 .form strong { font-size: 1.8rem }
 
+.map { margin: 0.9rem }
 .details { display: grid; align-content: start; gap: 0.7rem; padding: 1.1rem 1.4rem; font-size: 1.08rem }
 .details .muted { font-size: 0.92rem }
 

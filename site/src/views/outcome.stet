@@ -20,7 +20,7 @@ pub view GoToDesk(route: Route) {
     <div class="details">
       <PaperList papers={papers_for(visit.spoken)}/>
     </div>
-    <Yard desks={[route.desk]}/>
+    <Yard class="map" places={[:desk(route.desk)]}/>
   </section>
 }
 
@@ -41,7 +41,7 @@ pub view GoIndoors() {
         "More than one route could fit, which is common. Bring whatever papers you have."
       </p>
     </div>
-    <Yard desks={[]} goes_indoors={true}/>
+    <Yard class="map" places={[:indoors]}/>
   </section>
 }
 

@@ -2,8 +2,8 @@
 import icons { Icon }
 import widgets/dialog
 import widgets/tabs
-import ../rules/admissions_key { Step }
-import ../visit
+import ../rules/plan { Place }
+import ../visit { Tab }
 
 pub view TopBar(...header) {
   <header ...>
@@ -27,22 +27,35 @@ view ChildTabs() {
     id="children"
     class="children"
     aria-label="Children"
-    items={List.filled_by(visit.children.size, child => child)}
-    selected={visit.current}
+    items={tabs_for(visit.children.size)}
+    selected={visit.selected_tab}
     on.select={visit.turn_to(value)}
   >
-    view label(position) {
-      child = visit.children.get(position) else return
-      <span class="tab"><strong>"{child.label} "</strong><small>{status(child.step)}</small></span>
-    }
+    view label(tab) { <TabLabel tab={tab}/> }
   </tabs.Tabs>
 }
 
-fn status(step: Step) -> Text {
-  match step {
-    :ask_aloud(_) | :show_card(_) => "In progress"
-    :go_to_desk(route) => "Desk {route.desk.number}"
-    :go_indoors => "Indoors"
+fn tabs_for(child_count: Size) -> List<Tab> {
+  var all = List.filled_by(child_count, position => Tab.child(position))
+  if child_count > 1 { all.push(:everyone) }
+  all
+}
+
+view TabLabel(tab: Tab) {
+  <span class="tab">
+    if tab is :child(position) and visit.children.get(position) is some(child) {
+      <strong>"{child.label} "</strong><small>{status(child.place())}</small>
+    } else {
+      <strong>"Everyone "</strong><small>"Family plan"</small>
+    }
+  </span>
+}
+
+fn status(place: Place?) -> Text {
+  match place {
+    none => "In progress"
+    some(:desk(desk)) => "Desk {desk.number}"
+    some(:indoors) => "Indoors"
   }
 }
 

@@ -7,7 +7,9 @@ with test_tabs
 
 const name_field = "Child’s first name"
 
-fn child_tabs(tab: BrowserTab) -> List<Text> { tab.texts(css(".tab")) }
+fn child_tabs(tab: BrowserTab) -> List<Text> {
+  tab.texts(css(".tab")).filter(text => text != "Everyone Family plan")
+}
 
 fn two_children() -> BrowserTab {
   tab = new_kindergartner()

@@ -2,12 +2,11 @@
   --marker: #b8431c;
   display: grid;
   place-items: center;
-  margin: 0.9rem;
   border-radius: 16px;
   background: #d9e5bf;
 }
 
-svg { width: 100%; max-height: max(15rem, 38vh) }
+svg { width: 100%; max-height: max(15rem, 46vh) }
 text { fill: #44524a; font-weight: 700; text-anchor: middle; dominant-baseline: central }
 
 .paving { fill: none; stroke: #f7f0dc; stroke-width: 22; stroke-linecap: round }

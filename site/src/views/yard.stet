@@ -1,4 +1,5 @@
 // A map of the school yard, with the way from the gate to wherever the family is going.
+import ../rules/plan { Place }
 import ../rules/routes { Desk }
 
 // The main path runs straight up the middle, from the gate to the front door.
@@ -13,31 +14,31 @@ table position(desk: Desk) -> (Int, Int) {
   :court    => (218, 212)
 }
 
-fn way_to(desk: Desk) -> Text {
+fn way_to(place: Place) -> Text {
+  :desk(desk) = place else return "M{path_x} {gate_y}V{door_y}"
   (x, y) = position(desk)
   turn = if x < path_x { -22 } else { 22 }
   "M{path_x} {gate_y}V{y + 22}q0 -22 {turn} -22H{x}"
 }
 
-fn description(desks: [Desk], goes_indoors: Bool) -> Text {
-  var places = desks.map(desk => "desk {desk.number}")
-  if goes_indoors { places.insert(0, "the front door") }
-  "The way from the gate to {places.join(" and ")}"
+fn name_of(place: Place) -> Text {
+  if place is :desk(desk) { "desk {desk.number}" } else { "the front door" }
 }
 
-pub view Yard(desks: [Desk], goes_indoors: Bool = false) {
-  way_indoors = "M{path_x} {gate_y}V{door_y}"
+pub view Yard(places: [Place], ...div) {
+  description = "The way from the gate to {places.map(name_of).join(" and ")}"
 
-  <div class="lawn">
-    <svg viewBox="0 0 320 292" role="img" aria-label={description(desks, goes_indoors)}>
-      <path class="paving" d={way_indoors}/>
-      for desk in Desk.all { <path class="paving" d={way_to(desk)}/> }
-      <School is_open={goes_indoors}/>
+  <div class="lawn" ...>
+    <svg viewBox="0 0 320 292" role="img" aria-label={description}>
+      <path class="paving" d={way_to(:indoors)}/>
+      for desk in Desk.all { <path class="paving" d={way_to(:desk(desk))}/> }
+      <School is_open={places.has(:indoors)}/>
       <Landmarks/>
       <Fence/>
-      if goes_indoors { <path class="way" d={way_indoors}/> }
-      for desk in desks { <path class="way" d={way_to(desk)}/> }
-      for desk in Desk.all { <DeskSign desk={desk} is_chosen={desks.has(desk)}/> }
+      for place in places key place { <path class="way" d={way_to(place)}/> }
+      for desk in Desk.all {
+        <DeskSign desk={desk} is_chosen={places.has(:desk(desk))}/>
+      }
       <circle class="here" cx={path_x} cy={gate_y} r="7"/>
     </svg>
   </div>

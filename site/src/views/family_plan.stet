@@ -1,0 +1,54 @@
+// Every child's result on one screen, so that the family waits at each desk only once.
+import ../rules/plan { Place, Standing, stops }
+import ../visit
+import ./yard { Yard }
+
+pub view FamilyPlan() {
+  live places = stops(visit.children)
+
+  <section class="scene">
+    <header>
+      <p class="eyebrow">"For the whole family"</p>
+      <h1 tabindex="-1" autofocus>
+        "{visit.children.size} children, {@places.size.with_noun("stop", "stops")}"
+        if not visit.is_finished { " so far" }
+      </h1>
+    </header>
+    <div class="stack">
+      <ol>
+        for place in @places key place { <Stop place={place}/> }
+      </ol>
+      for position, child in visit.children {
+        if child.place() is none {
+          <button on.click={visit.turn_to(:child(position))}>
+            "Finish the questions for {child.label}"
+          </button>
+        }
+      }
+    </div>
+    <Yard places={@places}/>
+  </section>
+}
+
+view Stop(place: Place) {
+  <li class="stop">
+    <h2>
+      match place {
+        :indoors => "Indoors, in the Welcome Room"
+        :desk(desk) => "Desk {desk.number}, {desk.place}"
+      }
+    </h2>
+    for child in visit.children {
+      if child.place() == some(place) { <Errand child={child}/> }
+    }
+  </li>
+}
+
+view Errand(child: Standing) {
+  if child.step is :go_to_desk(route) {
+    <h3>"{child.label}: form {route.form}"</h3>
+    <p class="muted">{child.papers.map(paper => paper.label).join(" · ")}</p>
+  } else {
+    <h3>"{child.label}: a private conversation"</h3>
+  }
+}
