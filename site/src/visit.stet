@@ -3,6 +3,7 @@
 import ./rules/admissions_key { Step, next_step }
 import ./rules/answers { Answer }
 import ./rules/family { Family }
+import ./rules/languages { Language }
 import ./rules/plan { standings }
 import ./rules/questions { Choice, Question, Scope }
 import ./rules/routes { remaining }
@@ -21,6 +22,7 @@ var family = Family()
 var current = 0
 pub var shows_everyone = false
 pub var card: Card? = none
+pub var language = Language.english
 
 // A spoken question whose answer the clerk has gone back to.
 pub var reopened: Question? = none
@@ -105,6 +107,8 @@ pub fn answer_card(answer: Answer) {
   @card = :answered
 }
 
+pub fn switch_language() { @language = @language.other() }
+
 pub fn put_card_away() {
   fade_in()
   @card = none
@@ -133,5 +137,6 @@ pub fn remove_child() {
 pub fn next_family() {
   put_card_away()
   @family = Family()
+  @language = :english
   turn_to(:child(0))
 }

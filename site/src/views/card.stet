@@ -2,9 +2,9 @@
 import icons { Icon }
 import widgets/dialog
 import ../rules/answers { Answer }
+import ../rules/languages { Phrase, label_in, prompt_in }
 import ../rules/questions { Choice, Question, hint, topic }
 import ../visit { Card }
-import ./about { About }
 
 // This side faces the line, so it doesn't say what the card asks.
 pub view TurnTheTablet(question: Question) {
@@ -23,6 +23,7 @@ pub view ParentsSide(card: Card) {
   <dialog.AlertDialog
     class="parents-side dark"
     aria-label="Quiet card"
+    lang={visit.language.code}
     on.close={visit.put_card_away()}
   >
     match card {
@@ -32,13 +33,16 @@ pub view ParentsSide(card: Card) {
   </dialog.AlertDialog>
 }
 
+fn words(phrase: Phrase) -> Text { visit.language.say(phrase) }
+
 view Asking(question: Question, choices: [Choice]) {
+  subject = if question.scope is :household { words(:household) } else { visit.child_label }
+  other_language = visit.language.other()
+
   <div class="face">
-    <About scope={question.scope}/>
-    <h1 tabindex="-1" autofocus>{question.prompt}</h1>
-    <p class="muted">
-      "Just tap, with no need to speak. Your child can apply whatever you answer."
-    </p>
+    <p class="eyebrow">"{words(:about)} {subject}"</p>
+    <h1 tabindex="-1" autofocus>{prompt_in(visit.language, question)}</h1>
+    <p class="muted">"{words(:just_tap)} {words(:may_apply)}"</p>
     <div class="choices">
       for choice in choices {
         <Reply answer={:chose(choice)}/>
@@ -50,18 +54,24 @@ view Asking(question: Question, choices: [Choice]) {
     </div>
   </div>
   <div class="margin">
-    <button class="ghost" on.click={visit.put_card_away()}>"Close without answering"</button>
+    <button class="ghost" on.click={visit.put_card_away()}>{words(:close)}</button>
+    <button class="ghost" lang={other_language.code} on.click={visit.switch_language()}>
+      <Icon name={icons.languages}/>
+      {other_language.own_name}
+    </button>
   </div>
 }
 
 view Reply(answer: Answer) {
-  <button class="reply" on.click={visit.answer_card(answer)}>{answer.label()}</button>
+  <button class="reply" on.click={visit.answer_card(answer)}>
+    {label_in(visit.language, answer)}
+  </button>
 }
 
 view Answered() {
   <div class="scene answered">
     <div class="card-back"><Icon name={icons.eye_off}/></div>
-    <h1 tabindex="-1" autofocus>"Thank you. Your answer is hidden."</h1>
-    <button class="primary large" on.click={visit.show_card()}>"Continue"</button>
+    <h1 tabindex="-1" autofocus>{words(:thanks)}</h1>
+    <button class="primary large" on.click={visit.show_card()}>{words(:go_on)}</button>
   </div>
 }

@@ -74,3 +74,20 @@ test "a choice doesn't move under the pointer" {
   wait(1s)
   expect tab.bounding_box(reply) == at_rest
 }
+
+test "a family's cards stay in Spanish, and the next family's don't" {
+  tab = with_no_papers()
+  tap(tab, [
+    "Show the card",
+    "Español",
+    "En nuestra vivienda estable, propia o alquilada",
+    "Continuar",
+  ])
+  expect tab.texts(css(".eyebrow, h1"))
+    == ["Sobre Child 1", "¿Quién tiene la custodia de este menor?"]
+  tap(tab, ["Una familia de acogida o una agencia", "Continuar"])
+  expect tab.is_visible("E-12")
+  tap(tab, ["Next family", "No, new here", "Elsewhere in Millbrook", "Not with me", "Not with me"])
+  tap(tab, ["Show the card"])
+  expect tab.is_visible(Question.housing.prompt)
+}

@@ -3,11 +3,13 @@ import icons { Icon }
 import ../rules/answers { Answer }
 import ../rules/questions { Question, hint }
 import ../visit
-import ./about { About }
 
 pub view SpokenQuestion(question: Question) {
   <section class="scene">
-    <About scope={question.scope}/>
+    <p class="eyebrow">
+      <Icon name={if question.scope is :household { icons.house } else { icons.backpack }}/>
+      "About {visit.subject(question.scope)}"
+    </p>
     <h1 tabindex="-1" autofocus>{question.prompt}</h1>
     <p class="lead">
       if visit.reopened is none {
