@@ -13,6 +13,8 @@
   --calm: cubic-bezier(0.3, 0, 0.2, 1);
 }
 
+/* A stray pull on the screen mustn't reload the page, which would lose the family. */
+html { overscroll-behavior: none }
 body { background: var(--paper) }
 
 /* The clerk is walking, so every control is big enough for a thumb. */
@@ -46,6 +48,7 @@ h1 {
   font: 700 0.8rem / 1.3 var(--font-sans);
   letter-spacing: 0.08em;
   text-transform: uppercase;
+  overflow-wrap: anywhere;
 }
 
 .scene {

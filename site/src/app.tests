@@ -1,5 +1,5 @@
-import test_tabs { open_tab }
-import ./clerk { heading, new_kindergartner, tap }
+import test_tabs { css, open_tab, wait }
+import ./clerk { answer_cards, heading, new_kindergartner, tap }
 
 with test_tabs
 
@@ -15,4 +15,48 @@ test "a double tap doesn't answer the next question too" {
   tab.click("Don’t know")
   tab.click("Don’t know")
   expect heading(tab) == "Which part of town are you coming from?"
+}
+
+test "the keyboard starts from each new heading" {
+  tab = open_tab("/")
+  tap(tab, ["No, new here"])
+  expect tab.is_focused(css("h1"))
+  tab.press("tab")
+  tab.press("enter")
+  expect heading(tab) == "Which grade is this child starting?"
+}
+
+test "the longest result fits a tablet, with the routes beneath it" {
+  tab = open_tab("/")
+  tab.resize(1024, 768)
+  tap(tab, ["No, new here", "The Linden zone", "Grades 1 to 5", "At school, in another language"])
+  tap(tab, ["Not with me", "Not with me"])
+  answer_cards(tab, [:own_home, :parent])
+  (result, branch) = (tab.bounding_box(css("main")), tab.bounding_box(css(".branch")))
+  expect result.y + result.height <= branch.y and branch.y + branch.height <= 768.0
+}
+
+test "a large family with a long name fits a phone's width" {
+  tab = open_tab("/")
+  tab.resize(360, 740)
+  for _ in 0..5 { tap(tab, ["Add a sibling"]) }
+  tab.type("Child’s first name", "W".repeat(24))
+  for label in [
+    "Yes, returning",
+    "At Linden before Yes, returning",
+    "No, new here",
+    "Everyone Family plan",
+  ] {
+    tap(tab, [label])
+    expect not tab.overflows_horizontally(css("html"))
+  }
+}
+
+test "a run of stray taps doesn't break the page" {
+  set_time_limit(120s)
+  tab = new_kindergartner()
+  for _ in 0..20 {
+    tab.run_random_steps(3)
+    wait(visit.fade_time)
+  }
 }

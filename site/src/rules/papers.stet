@@ -9,7 +9,7 @@ pub table Paper  | label: Str                                | reasons: [Choice]
   contacts       | "Two emergency contacts"                  | [:returning]
   vaccinations   | "Vaccination record"                      | [:new_here]
   bill           | "Lease or utility bill"                   | [:new_here, :has_bill]
-  any_mail       | "Any mail in your name, if you have some" | [:new_here, :no_bill]
+  any_mail       | "Any mail with your name on it"           | [:new_here, :no_bill]
   certificate    | "Birth certificate"                       | [:new_here, :has_certificate]
   any_record     | "Any official paper that names the child" | [:new_here, :no_certificate]
   report_card    | "Last report card"                        | [:new_here, :in_zone, :grade_school, :in_english]

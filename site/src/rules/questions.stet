@@ -38,8 +38,8 @@ pub table hint(question: Question) -> Str {
 }
 
 pub table Choice  | question: Question | label: Str {
-  new_here        | :enrolled          | "No, new here"
   returning       | :enrolled          | "Yes, returning"
+  new_here        | :enrolled          | "No, new here"
   in_zone         | :area              | "The Linden zone"
   in_district     | :area              | "Elsewhere in Millbrook"
   out_of_town     | :area              | "Outside Millbrook"

@@ -1,6 +1,7 @@
 .scene { align-items: start; overflow-wrap: anywhere }
 header { grid-column: 1 / -1 }
 ol { display: grid; gap: 0.7rem; margin: 0; padding: 0; list-style: none }
+button { height: auto; white-space: normal; overflow-wrap: anywhere }
 ol:empty { display: none }
 
 .stop {

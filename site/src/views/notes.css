@@ -12,7 +12,6 @@ section p { margin: 0.2rem 0 0.6rem; font-size: 0.88rem; line-height: 1.35 }
 
 .name { display: flex; gap: 0.2rem; margin-bottom: 0.35rem }
 .name input { flex: 1; width: 0; min-height: 44px; background: var(--sheet) }
-.name input::placeholder { font-size: 0.88rem }
 .name button { min-width: 44px }
 
 .note {

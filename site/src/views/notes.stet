@@ -32,7 +32,7 @@ view ChildsName() {
   <div class="name">
     <input
       aria-label="Child’s first name"
-      placeholder="Child’s name (optional)"
+      placeholder="Add a name"
       autocomplete="off"
       spellcheck="false"
       maxlength="24"
@@ -41,7 +41,7 @@ view ChildsName() {
     />
     if visit.children.size > 1 {
       <button class="ghost icon" aria-label="Remove {visit.child_label}" on.click={await remove()}>
-        <Icon name={icons.trash_2}/>
+        <Icon name={icons.user_minus}/>
       </button>
     }
   </div>

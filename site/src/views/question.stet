@@ -11,13 +11,7 @@ pub view SpokenQuestion(question: Question) {
       "About {visit.subject(question.scope)}"
     </p>
     <h1 tabindex="-1" autofocus>{question.prompt}</h1>
-    <p class="lead">
-      if visit.reopened is none {
-        {hint(question)}
-      } else {
-        "Tap another answer to change it, or the same one to keep it."
-      }
-    </p>
+    <p class="lead">{advice(question)}</p>
     <div class="choices">
       for choice in question.choices() {
         <Reply answer={:chose(choice)}/>
@@ -28,6 +22,13 @@ pub view SpokenQuestion(question: Question) {
       <Reply answer={:rather_not_say(question)}/>
     </div>
   </section>
+}
+
+fn advice(question: Question) -> Text {
+  if visit.reopened is none { return hint(question) }
+  how = "Tap another answer to change it, or the same one to keep it."
+  is_shared = question.scope is :household and visit.children.size > 1
+  if is_shared { "{how} It holds for every child." } else { how }
 }
 
 view Reply(answer: Answer) {

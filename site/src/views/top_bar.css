@@ -24,7 +24,7 @@ header {
 
 .actions { display: flex; gap: 0.5rem; margin-left: auto; white-space: nowrap }
 
-.children { flex: 1; gap: 0.3rem; min-width: 0; margin: 0; border: 0; box-shadow: none; overflow-x: auto }
+.children { flex: 1; flex-wrap: wrap; gap: 0.3rem; min-width: 0; margin: 0; border: 0; box-shadow: none }
 
 .children :global([role="tab"]) {
   flex: none;

@@ -42,7 +42,9 @@ test "changing a child's own answer leaves the sibling alone" {
 
 test "changing the household's answer moves both children" {
   tab = two_children()
-  tap(tab, ["Coming from The Linden zone", "Elsewhere in Millbrook"])
+  tap(tab, ["Coming from The Linden zone"])
+  expect tab.has_text(css(".lead"), "It holds for every child.")
+  tap(tab, ["Elsewhere in Millbrook"])
   expect child_tabs(tab) == ["Maya Desk 4", "Child 2 Desk 4"]
 }
 
