@@ -60,3 +60,10 @@ test "a run of stray taps doesn't break the page" {
     wait(visit.fade_time)
   }
 }
+
+test "no answer outlives a reload" {
+  tab = new_kindergartner()
+  tab.reload()
+  expect heading(tab) == "Has this child been at Linden School before?" and tab.address() == "/"
+  expect tab.stored_keys(:local).is_empty() and tab.stored_keys(:session).is_empty()
+}
