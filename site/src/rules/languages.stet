@@ -14,8 +14,9 @@ pub fn Language.other(self) -> Language {
 pub table Phrase | english: Str                         | spanish: Str {
   about          | "About"                              | "Sobre"
   household      | "your household"                     | "su hogar"
+  this_child     | "this child"                         | "este menor"
   just_tap       | "Just tap, with no need to speak."   | "Solo toque, no hace falta hablar."
-  may_apply      | "You can apply whatever you answer." | "Ninguna respuesta le impide solicitar."
+  may_apply      | "You can apply whatever you answer." | "Ninguna respuesta impide la solicitud."
   close          | "Close without answering"            | "Cerrar sin responder"
   thanks         | "Thank you. Your answer is hidden."  | "Gracias. Su respuesta está oculta."
   go_on          | "Continue"                           | "Continuar"

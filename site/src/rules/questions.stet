@@ -28,7 +28,7 @@ pub table topic(question: Question) -> Str {
 
 // A line for the clerk, which isn't read aloud.
 pub table hint(question: Question) -> Str {
-  :enrolled             => "Any earlier year counts, even Pre-K."
+  :enrolled             => "Ask aloud, and tap what you hear. Any earlier year counts, even Pre-K."
   :area                 => "The Linden zone runs from the river to the railway. No address is needed."
   :employer             => "Any Millbrook school or office counts, full time or part time."
   :grade                => "Pre-K starts at four and kindergarten at five, counted on September 1."

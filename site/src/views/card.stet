@@ -35,12 +35,16 @@ pub view ParentsSide(card: Card) {
 
 fn words(phrase: Phrase) -> Text { visit.language.say(phrase) }
 
+fn subject_of(question: Question) -> Text {
+  if question.scope is :household { return words(:household) }
+  if visit.child_name.is_blank() { words(:this_child) } else { visit.child_label }
+}
+
 view Asking(question: Question, choices: [Choice]) {
-  subject = if question.scope is :household { words(:household) } else { visit.child_label }
   other_language = visit.language.other()
 
   <div class="face">
-    <p class="eyebrow">"{words(:about)} {subject}"</p>
+    <p class="eyebrow">"{words(:about)} {subject_of(question)}"</p>
     <h1 tabindex="-1" autofocus>{prompt_in(visit.language, question)}</h1>
     <p class="muted">"{words(:just_tap)} {words(:may_apply)}"</p>
     <div class="choices">

@@ -84,7 +84,7 @@ test "a family's cards stay in Spanish, and the next family's don't" {
     "Continuar",
   ])
   expect tab.texts(css(".eyebrow, h1"))
-    == ["Sobre Child 1", "¿Quién tiene la custodia de este menor?"]
+    == ["Sobre este menor", "¿Quién tiene la custodia de este menor?"]
   tap(tab, ["Una familia de acogida o una agencia", "Continuar"])
   expect tab.is_visible("E-12")
   tap(tab, ["Next family", "No, new here", "Elsewhere in Millbrook", "Not with me", "Not with me"])

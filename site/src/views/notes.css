@@ -31,3 +31,5 @@ section p { margin: 0.2rem 0 0.6rem; font-size: 0.88rem; line-height: 1.35 }
 .note small, .note :global(svg) { flex: none; color: var(--muted-foreground) }
 .note[aria-current="true"] { background: var(--sheet); box-shadow: 0 0 0 2px var(--primary-text) }
 .sealed { background: var(--wash) }
+
+.stack button { width: 100%; height: auto; white-space: normal; overflow-wrap: anywhere }

@@ -32,7 +32,7 @@ view ChildsName() {
   <div class="name">
     <input
       aria-label="Child’s first name"
-      placeholder="Add a name"
+      placeholder="Child’s name"
       autocomplete="off"
       spellcheck="false"
       maxlength="24"
