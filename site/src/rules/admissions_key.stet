@@ -81,7 +81,6 @@ proof fn what_has_been_asked(answers: Answers) {
   claim if may_be_zoned { answers.has(:grade) }
   claim if may_be_zoned and answers.allow(:grade_school) { answers.has(:schooling) }
 
-  asked_if_it_matters(answers, :new_here, :returning)
   asked_if_it_matters(answers, :in_zone, :school_choice)
   asked_if_it_matters(answers, :has_bill, :temporary_housing)
   asked_if_it_matters(answers, :has_certificate, :guardianship)

@@ -20,8 +20,12 @@ pub table Paper  | label: Str                                | reasons: [Choice]
   release_letter | "Letter from your own district"           | [:new_here, :out_of_town, :not_staff]
 }
 
+fn Paper.is_needed(self, answers: Answers) -> Bool {
+  @reasons.all(reason => answers.include(reason))
+}
+
 pub fn papers_for(answers: Answers) -> List<Paper> {
-  Paper.all.filter(paper => paper.reasons.all(reason => answers.include(reason)))
+  Paper.all.filter(paper => paper.is_needed(answers))
 }
 
 // Two families who have said the same things aloud are asked for the same papers.
@@ -31,4 +35,10 @@ pub proof fn cards_never_change_the_papers(one: Answers, other: Answers) {
   }
 
   claim papers_for(one) == papers_for(other)
+
+  prove every choice: Choice {
+    choice.question.is_delicate or one.include(choice) == other.include(choice)
+  }
+
+  prove every paper: Paper { paper.is_needed(one) == paper.is_needed(other) }
 }

@@ -1,5 +1,6 @@
 // The district's policy, as it would be applied by someone who knew everything about a child. The
 // page never runs this. It's what `Route.is_open` is held to, so the two must be kept separate.
+import ./admissions_key { next_step }
 import ./answers { Answer, Answers }
 import ./questions { Choice, Question }
 import ./routes { Route }
@@ -43,6 +44,7 @@ pub proof fn the_rightful_route_is_never_lost(truth: Answers, told: Answers) {
   }
 
   claim rightful_route(truth).is_open(told)
+  claim if next_step(told) is :go_to_desk(route) { route == rightful_route(truth) }
 }
 
 // This holds even where the new answer replaces a definite one.
