@@ -84,3 +84,16 @@ test "leaving a family with an unfinished child asks first" {
   tap(tab, ["Next family", "Clear and move on"])
   expect child_tabs(tab) == ["Child 1 In progress"] and household_notes(tab).is_empty()
 }
+
+test "a sibling's name and card are the sibling's alone, even when the card is erased" {
+  tab = with_no_papers()
+  answer_cards(tab, [:own_home, :foster_carer])
+  tap(tab, ["Add a sibling", "No, new here", "Pre-K", "Not with me"])
+  tab.type(name_field, "Theo")
+  tap(tab, ["Show the card"])
+  expect tab.texts(css(".eyebrow, h1")) == ["About Theo", "Who has custody of this child?"]
+  tap(tab, ["Rather not say", "Continue"])
+  expect child_tabs(tab) == ["Child 1 Desk 1", "Theo Indoors"]
+  tap(tab, ["Quiet questions Hidden", "Erase the answer about Theo"])
+  expect child_tabs(tab) == ["Child 1 Desk 1", "Theo In progress"]
+}
