@@ -32,6 +32,12 @@ pub fn answer_cards(tab: BrowserTab, choices: [Choice]) {
   for choice in choices { tap(tab, [choice.label, "Continue"]) }
 }
 
+pub fn papers_shown(tab: BrowserTab) -> List<Text> { tab.texts(css(".papers li")) }
+
+// What a parent who held back about a paper should read.
+pub const address_line = "Lease or bill, or else any mail with your name on it"
+pub const child_line = "Birth certificate, or else any official paper that names the child"
+
 pub fn own_notes(tab: BrowserTab) -> List<Text> { tab.texts(css(".own .note")) }
 
 pub fn household_notes(tab: BrowserTab) -> List<Text> { tab.texts(css(".household .note")) }

@@ -1,5 +1,5 @@
 import test_tabs { BrowserTab, css, open_tab, role }
-import ../clerk { heading, new_kindergartner, tap }
+import ../clerk { address_line, answer_cards, child_line, heading, new_kindergartner, tap }
 
 with test_tabs
 
@@ -25,6 +25,26 @@ test "children who share a desk share a stop, and indoors comes first" {
   expect tab.texts(css(".stop p")) == ["Your photo ID · Two emergency contacts", newcomer, newcomer]
   expect tab.is_visible(role(:img, "The way from the gate to the front door and desk 1 and desk 3"))
   expect tab.texts(css(".sign.chosen")) == ["1", "3"]
+}
+
+test "the plan lists a paper that was held back for each new child who needs it" {
+  tab = new_kindergartner()
+  tap(tab, ["Don’t know", "Rather not say"])
+  answer_cards(tab, [:own_home, :parent])
+  tap(tab, ["Add a sibling", "No, new here", "Grades 1 to 5", "At school, in English"])
+  tap(tab, ["Yes, it’s here", "Add a sibling", "Yes, returning"])
+  open_plan(tab)
+  expect tab.texts(css(".stop h2, .stop h3, .stop p")) == [
+    "Desk 1, by the flagpole",
+    "Child 3: form E-11",
+    "Your photo ID · Two emergency contacts",
+    "Desk 2, under the linden tree",
+    "Child 2: form E-21",
+    "Your photo ID · Vaccination record · {address_line} · Birth certificate · Last report card",
+    "Desk 3, beside the sandbox",
+    "Child 1: form E-33",
+    "Your photo ID · Vaccination record · {address_line} · {child_line}",
+  ]
 }
 
 test "the plan leads back to a child who isn't finished" {

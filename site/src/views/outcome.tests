@@ -1,5 +1,8 @@
 import test_tabs { BrowserTab, css, open_tab }
-import ../clerk { answer_cards, heading, tap, with_no_papers }
+import ../clerk {
+  address_line, answer_cards, child_line, heading, new_kindergartner, papers_shown, tap,
+  with_no_papers,
+}
 import ../rules/questions { Choice }
 
 with test_tabs
@@ -24,7 +27,7 @@ test "a result gives a desk, a form and the papers" {
   tab = open_tab("/")
   tap(tab, ["Yes, returning"])
   expect directions(tab) == "Desk 1, by the flagpole: Form E-11"
-  expect tab.texts(css(".papers li")) == ["Your photo ID", "Two emergency contacts"]
+  expect papers_shown(tab) == ["Your photo ID", "Two emergency contacts"]
 }
 
 test "each route within the zone has its desk and form" {
@@ -53,6 +56,52 @@ test "each route that a card settles has its desk and form" {
   expect directions(after_cards([:own_home, :guardian])) == "Desk 3, beside the sandbox: Form E-32"
   expect directions(after_cards([:own_home, :foster_carer])) == "Desk 1, by the flagpole: Form E-12"
   expect directions(after_cards([:own_home, :parent])) == "Desk 3, beside the sandbox: Form E-33"
+}
+
+fn after_papers(lease: Str, certificate: Str, cards: [Choice]) -> BrowserTab {
+  tab = new_kindergartner()
+  tap(tab, [lease, certificate])
+  answer_cards(tab, cards)
+  tab
+}
+
+fn newcomers_list(address: Str, child: Str) -> List<Text> {
+  ["Your photo ID", "Vaccination record", address, child]
+}
+
+test "a parent who holds back about both papers is still told to have both ready" {
+  tab = after_papers("Don’t know", "Rather not say", [:own_home, :parent])
+  expect directions(tab) == "Desk 3, beside the sandbox: Form E-33"
+  expect papers_shown(tab) == newcomers_list(address_line, child_line)
+}
+
+test "holding back about the certificate leaves the lease's line alone" {
+  tab = after_papers("Yes, it’s here", "Don’t know", [:parent])
+  expect directions(tab) == "Desk 3, beside the sandbox: Form E-33"
+  expect papers_shown(tab) == newcomers_list("Lease or utility bill", child_line)
+}
+
+test "a lease that turns up takes the place of the line that offered a choice" {
+  tab = after_papers("Rather not say", "Yes, it’s here", [:own_home])
+  expect directions(tab) == "Desk 3, beside the sandbox: Form E-33"
+  expect papers_shown(tab) == newcomers_list(address_line, "Birth certificate")
+  tap(tab, ["Lease or bill Rather not say", "Yes, it’s here"])
+  expect papers_shown(tab) == newcomers_list("Lease or utility bill", "Birth certificate")
+}
+
+test "after holding back, a card changes the desk but not the papers" {
+  temporary = after_papers("Not with me", "Don’t know", [:temporary_home])
+  expect directions(temporary) == "Desk 2, under the linden tree: Form E-22"
+  expect papers_shown(temporary) == newcomers_list("Any mail with your name on it", child_line)
+  housed = after_papers("Not with me", "Don’t know", [:own_home, :parent])
+  expect directions(housed) == "Desk 3, beside the sandbox: Form E-33"
+  expect papers_shown(housed) == papers_shown(temporary)
+}
+
+test "a family that holding back sends indoors gets no form and no list" {
+  tab = after_papers("Rather not say", "Yes, it’s here", [:temporary_home])
+  expect directions(tab) == "Let’s finish this indoors.: "
+  expect papers_shown(tab).is_empty()
 }
 
 fn all_but_the_directions(tab: BrowserTab) -> Text {
