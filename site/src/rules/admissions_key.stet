@@ -65,6 +65,18 @@ pub proof fn a_card_is_the_last_resort(answers: Answers, fuller: Answers, route:
   what_has_been_asked(answers.spoken())
 }
 
+// A child at a desk is known to be returning or new, and a new one was asked about both papers.
+pub proof fn what_is_known_at_a_desk(answers: Answers, route: Route) {
+  require next_step(answers) == :go_to_desk(route)
+  claim if route is :returning {
+    answers.include(:returning)
+  } else {
+    answers.include(:new_here) and answers.has(:bill) and answers.has(:certificate)
+  }
+
+  what_has_been_asked(answers.spoken())
+}
+
 // Once the spoken questions run out, each has been asked unless an answer made it beside the point.
 proof fn what_has_been_asked(answers: Answers) {
   require not answers.has(:housing) and not answers.has(:custody)

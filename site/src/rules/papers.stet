@@ -1,6 +1,8 @@
 // The papers to have ready.
+import ./admissions_key { next_step, what_is_known_at_a_desk }
 import ./answers { Answers }
 import ./questions { Choice, Question }
+import ./routes { Route }
 
 // A paper is listed once all of its reasons have been given. None of those is delicate: "any
 // official paper" covers a court order as well as it does an insurance card.
@@ -26,6 +28,37 @@ fn Paper.is_needed(self, answers: Answers) -> Bool {
 
 pub fn papers_for(answers: Answers) -> List<Paper> {
   Paper.all.filter(paper => paper.is_needed(answers))
+}
+
+spec fn shows_the_address(paper: Paper) -> Bool { paper is :bill | :any_mail }
+
+spec fn names_the_child(paper: Paper) -> Bool { paper is :certificate | :any_record }
+
+// No new child reaches a desk without being told of both papers, or is told of either twice. A
+// returning child needs neither.
+pub proof fn a_new_child_is_told_of_both_papers(answers: Answers, route: Route) {
+  require next_step(answers) == :go_to_desk(route)
+
+  spec lines = if route is :returning { 0 } else { 1 }
+  claim papers_for(answers).count(shows_the_address) == lines
+  claim papers_for(answers).count(names_the_child) == lines
+
+  what_is_known_at_a_desk(answers, route)
+  prove Paper.all.count(paper => paper.is_needed(answers) and shows_the_address(paper)) == lines
+  prove Paper.all.count(paper => paper.is_needed(answers) and names_the_child(paper)) == lines
+  count_after_filter(Paper.all, paper => paper.is_needed(answers), shows_the_address)
+  count_after_filter(Paper.all, paper => paper.is_needed(answers), names_the_child)
+}
+
+proof fn count_after_filter(
+  papers: [Paper],
+  is_kept: fn(Paper) -> Bool,
+  counts: fn(Paper) -> Bool,
+) {
+  claim papers.filter(is_kept).count(counts)
+    == papers.count(paper => is_kept(paper) and counts(paper))
+
+  if papers.size > 0 { count_after_filter(papers[1..], is_kept, counts) }
 }
 
 // Two families who have said the same things aloud are asked for the same papers.
