@@ -27,11 +27,13 @@ test "the keyboard starts from each new heading" {
 }
 
 test "the longest result fits a tablet, with the routes beneath it" {
+  set_time_limit(120s)
   tab = open_tab("/")
   (width, height) = each((1024, 768), (1280, 720))
   tab.resize(width, height)
   tap(tab, ["No, new here", "The Linden zone", "Grades 1 to 5", "At school, in another language"])
-  tap(tab, ["Not with me", "Not with me"])
+  reply = each("Not with me", "Don’t know")
+  tap(tab, [reply, reply])
   answer_cards(tab, [:own_home, :parent])
   (result, branch) = (tab.bounding_box(css("main")), tab.bounding_box(css(".branch")))
   expect result.y + result.height <= branch.y and branch.y + branch.height <= F64(height)

@@ -39,6 +39,10 @@ pub fn Answers.include(self, choice: Choice) -> Bool {
   @get(choice.question) == some(Answer.chose(choice))
 }
 
+pub fn Answers.hold_back(self, question: Question) -> Bool {
+  @get(question) is some(:dont_know(_) | :rather_not_say(_))
+}
+
 // Whether the choice could still be the truth. Only choosing another one says that it isn't.
 pub fn Answers.allow(self, choice: Choice) -> Bool {
   if @get(choice.question) is some(:chose(chosen)) { chosen == choice } else { true }

@@ -4,25 +4,29 @@ import ./answers { Answers }
 import ./questions { Choice, Question }
 import ./routes { Route }
 
-// A paper is listed once all of its reasons have been given. None of those is delicate: "any
-// official paper" covers a court order as well as it does an insurance card.
-pub table Paper  | label: Str                                | reasons: [Choice] {
-  photo_id       | "Your photo ID"                           | []
-  contacts       | "Two emergency contacts"                  | [:returning]
-  vaccinations   | "Vaccination record"                      | [:new_here]
-  bill           | "Lease or utility bill"                   | [:new_here, :has_bill]
-  any_mail       | "Any mail with your name on it"           | [:new_here, :no_bill]
-  certificate    | "Birth certificate"                       | [:new_here, :has_certificate]
-  any_record     | "Any official paper that names the child" | [:new_here, :no_certificate]
-  report_card    | "Last report card"                        | [:new_here, :in_zone, :grade_school, :in_english]
-  school_records | "School records, in any language"         | [:new_here, :in_zone, :grade_school, :other_language]
-  work_sample    | "A sample of the child’s writing"         | [:new_here, :in_zone, :grade_school, :at_home]
-  zone_letter    | "Letter from your zoned school"           | [:new_here, :in_district]
-  staff_badge    | "District staff badge"                    | [:new_here, :out_of_town, :staff]
-  release_letter | "Letter from your own district"           | [:new_here, :out_of_town, :not_staff]
+// A paper is listed once all of its reasons have been given, and the parent has held back on its
+// `unsure_of` question, if it has one. None of those is delicate: "any official paper" covers a
+// court order as well as it does an insurance card.
+pub table Paper         | unsure_of: Question? | label: Str                                | reasons: [Choice] {
+  photo_id              | none                 | "Your photo ID"                           | []
+  contacts              | none                 | "Two emergency contacts"                  | [:returning]
+  vaccinations          | none                 | "Vaccination record"                      | [:new_here]
+  bill                  | none                 | "Lease or utility bill"                   | [:new_here, :has_bill]
+  any_mail              | none                 | "Any mail with your name on it"           | [:new_here, :no_bill]
+  bill_or_mail          | :bill                | "Lease or bill, or else any mail with your name on it" | [:new_here]
+  certificate           | none                 | "Birth certificate"                       | [:new_here, :has_certificate]
+  any_record            | none                 | "Any official paper that names the child" | [:new_here, :no_certificate]
+  certificate_or_record | :certificate         | "Birth certificate, or else any official paper that names the child" | [:new_here]
+  report_card           | none                 | "Last report card"                        | [:new_here, :in_zone, :grade_school, :in_english]
+  school_records        | none                 | "School records, in any language"         | [:new_here, :in_zone, :grade_school, :other_language]
+  work_sample           | none                 | "A sample of the child’s writing"         | [:new_here, :in_zone, :grade_school, :at_home]
+  zone_letter           | none                 | "Letter from your zoned school"           | [:new_here, :in_district]
+  staff_badge           | none                 | "District staff badge"                    | [:new_here, :out_of_town, :staff]
+  release_letter        | none                 | "Letter from your own district"           | [:new_here, :out_of_town, :not_staff]
 }
 
 fn Paper.is_needed(self, answers: Answers) -> Bool {
+  if @unsure_of is some(question) and not answers.hold_back(question) { return false }
   @reasons.all(reason => answers.include(reason))
 }
 
@@ -30,9 +34,11 @@ pub fn papers_for(answers: Answers) -> List<Paper> {
   Paper.all.filter(paper => paper.is_needed(answers))
 }
 
-spec fn shows_the_address(paper: Paper) -> Bool { paper is :bill | :any_mail }
+spec fn shows_the_address(paper: Paper) -> Bool { paper is :bill | :any_mail | :bill_or_mail }
 
-spec fn names_the_child(paper: Paper) -> Bool { paper is :certificate | :any_record }
+spec fn names_the_child(paper: Paper) -> Bool {
+  paper is :certificate | :any_record | :certificate_or_record
+}
 
 // No new child reaches a desk without being told of both papers, or is told of either twice. A
 // returning child needs neither.

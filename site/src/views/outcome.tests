@@ -98,6 +98,16 @@ test "after holding back, a card changes the desk but not the papers" {
   expect papers_shown(housed) == papers_shown(temporary)
 }
 
+test "the lines for papers that were held back come before the route's own paper" {
+  tab = open_tab("/")
+  tap(tab, ["No, new here", "The Linden zone", "Grades 1 to 5", "At school, in another language"])
+  tap(tab, ["Don’t know", "Don’t know"])
+  answer_cards(tab, [:own_home, :parent])
+  expect directions(tab) == "Desk 2, under the linden tree: Form E-23"
+  expect papers_shown(tab)
+    == newcomers_list(address_line, child_line) + ["School records, in any language"]
+}
+
 test "a family that holding back sends indoors gets no form and no list" {
   tab = after_papers("Rather not say", "Yes, it’s here", [:temporary_home])
   expect directions(tab) == "Let’s finish this indoors.: "
