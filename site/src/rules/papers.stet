@@ -67,6 +67,18 @@ proof fn count_after_filter(
   if papers.size > 0 { count_after_filter(papers[1..], is_kept, counts) }
 }
 
+// On any other question, holding back gives the same list as not having been asked.
+pub proof fn holding_back_elsewhere_adds_no_paper(answers: Answers, question: Question) {
+  require question is not :bill and question is not :certificate
+  require answers.get(question) is some(:dont_know(_) | :rather_not_say(_))
+  claim papers_for(answers) == papers_for(answers.without(question))
+
+  spec unasked = answers.without(question)
+  prove every choice: Choice { answers.include(choice) == unasked.include(choice) }
+  prove every paper: Paper { paper.is_needed(answers) == paper.is_needed(unasked) }
+  filter_same(Paper.all, paper => paper.is_needed(answers), paper => paper.is_needed(unasked))
+}
+
 // Two families who have said the same things aloud are asked for the same papers.
 pub proof fn cards_never_change_the_papers(one: Answers, other: Answers) {
   require every question: Question {
