@@ -56,6 +56,7 @@ pub proof fn a_new_child_is_told_of_both_papers(answers: Answers, route: Route) 
   count_after_filter(Paper.all, paper => paper.is_needed(answers), names_the_child)
 }
 
+// This turns a count of the list into a count of the table, whose rows the prover can go through.
 proof fn count_after_filter(
   papers: [Paper],
   is_kept: fn(Paper) -> Bool,
@@ -71,11 +72,10 @@ proof fn count_after_filter(
 pub proof fn holding_back_elsewhere_adds_no_paper(answers: Answers, question: Question) {
   require question is not :bill and question is not :certificate
   require answers.get(question) is some(:dont_know(_) | :rather_not_say(_))
-  claim papers_for(answers) == papers_for(answers.without(question))
 
   spec unasked = answers.without(question)
-  prove every choice: Choice { answers.include(choice) == unasked.include(choice) }
-  prove every paper: Paper { paper.is_needed(answers) == paper.is_needed(unasked) }
+  claim papers_for(answers) == papers_for(unasked)
+
   filter_same(Paper.all, paper => paper.is_needed(answers), paper => paper.is_needed(unasked))
 }
 
