@@ -1,5 +1,6 @@
 // The key itself: given a child's answers so far, what happens next.
 import ./answers { Answers }
+import ./policy { some_route_is_always_open }
 import ./questions { Choice, Question }
 import ./routes { Route, remaining }
 
@@ -29,9 +30,13 @@ fn next_spoken(answers: Answers) -> Question? {
 
 // A family that will go indoors whatever it taps is spared the cards.
 fn next_card(answers: Answers) -> Question? {
-  cards = Question.all.filter(question => question.is_delicate and not answers.has(question))
+  cards = unasked_cards(answers)
   if not can_settle(answers, cards) { return none }
   cards.first_where(question => can_narrow(answers, question))
+}
+
+fn unasked_cards(answers: Answers) -> List<Question> {
+  Question.all.filter(question => question.is_delicate and not answers.has(question))
 }
 
 // Whether the question hasn't been asked, and some answer to it would rule out an open route.
@@ -116,4 +121,133 @@ pub proof fn cards_never_change_what_is_asked_aloud(one: Answers, other: Answers
 
   require next_step(one) is :ask_aloud(_)
   claim next_step(other) == next_step(one)
+}
+
+spec fn adds_to(fuller: Answers, answers: Answers) -> Bool {
+  every question: Question {
+    if answers.has(question) { fuller.get(question) == answers.get(question) }
+  }
+}
+
+// Nobody is sent indoors while any answers to the unasked questions, on cards or aloud, could leave
+// a single route.
+pub proof fn indoors_is_the_last_resort(answers: Answers, fuller: Answers) {
+  require next_step(answers) is :go_indoors and adds_to(fuller, answers)
+  claim remaining(fuller).size >= 2
+
+  // The skipped spoken questions make no difference, so the cards alone narrow at least as far.
+  spec tapped = with_card(with_card(answers, fuller, :own_home), fuller, :parent)
+  what_has_been_asked(answers.spoken())
+  fewer_remain(tapped, fuller)
+  can_settle_misses_nothing(answers, unasked_cards(answers), tapped)
+  if not can_narrow(answers, :housing) and not can_narrow(answers, :custody) {
+    useless_alone_is_useless_together(answers, tapped)
+    fewer_remain(answers, tapped)
+  }
+}
+
+pub proof fn only_holding_back_leads_indoors(answers: Answers) {
+  require next_step(answers) is :go_indoors
+  claim any question: Question {
+    answers.get(question) is some(:dont_know(_) | :rather_not_say(_))
+  }
+
+  spec tapped = with_card(with_card(answers, answers, :own_home), answers, :parent)
+  what_has_been_asked(answers.spoken())
+  indoors_is_the_last_resort(answers, tapped)
+}
+
+// A family that would go indoors whatever it tapped is shown no card.
+pub proof fn a_card_could_always_lead_to_a_desk(answers: Answers) {
+  require next_step(answers) is :show_card(_)
+  claim any fuller: Answers { adds_to(fuller, answers) and remaining(fuller).size == 1 }
+
+  can_settle_invents_nothing(answers, unasked_cards(answers))
+}
+
+pub proof fn a_card_that_rules_nothing_out_is_never_shown(answers: Answers, question: Question) {
+  require every choice: Choice {
+    every route: Route {
+      if choice.question == question and route.is_open(answers) {
+        route.is_open(answers.plus(:chose(choice)))
+      }
+    }
+  }
+
+  claim next_step(answers) != :show_card(question)
+}
+
+// Answers the fallback's card, if it's unasked, with the choice in `fuller` or else the fallback.
+spec fn with_card(answers: Answers, fuller: Answers, fallback: Choice) -> Answers {
+  if answers.has(fallback.question) { return answers }
+  choice = if fuller.get(fallback.question) is some(:chose(chosen)) { chosen } else { fallback }
+  answers.plus(:chose(choice))
+}
+
+proof fn useless_alone_is_useless_together(answers: Answers, tapped: Answers) {
+  require not can_narrow(answers, :housing) and not can_narrow(answers, :custody)
+  require adds_to(tapped, answers)
+  require every question: Question {
+    question.is_delicate or tapped.get(question) == answers.get(question)
+  }
+
+  claim every route: Route { route.is_open(tapped) or not route.is_open(answers) }
+
+  prove answers.has(:housing) or not rules_out(answers, :own_home)
+  prove answers.has(:custody) or not rules_out(answers, :parent)
+  prove answers.has(:housing) or not Route.temporary_housing.is_open(answers)
+  prove answers.has(:custody) or not Route.guardianship.is_open(answers)
+}
+
+proof fn can_settle_misses_nothing(answers: Answers, questions: [Question], fuller: Answers) {
+  require every question: Question {
+    if questions.has(question) {
+      fuller.get(question) is some(:chose(_))
+    } else {
+      fuller.get(question) == answers.get(question)
+    }
+  }
+
+  decreases questions.size
+  claim if remaining(fuller).size == 1 { can_settle(answers, questions) }
+
+  unfold can_settle
+  if questions.first() is some(question) and fuller.get(question) is some(answer) {
+    can_settle_misses_nothing(answers.plus(answer), questions[1..], fuller)
+  }
+}
+
+proof fn can_settle_invents_nothing(answers: Answers, questions: [Question]) {
+  require can_settle(answers, questions)
+  decreases questions.size
+  claim any fuller: Answers {
+    remaining(fuller).size == 1 and every question: Question {
+      questions.has(question) or fuller.get(question) == answers.get(question)
+    }
+  }
+
+  unfold can_settle
+  if questions.first() is some(question) {
+    spec rest = questions[1..]
+    spec settling =
+      question.choices().first_where(choice => can_settle(answers.plus(:chose(choice)), rest))
+    if settling is some(choice) {
+      can_settle_invents_nothing(answers.plus(:chose(choice)), rest)
+    }
+  }
+}
+
+proof fn fewer_remain(narrow: Answers, wide: Answers) {
+  require every route: Route { route.is_open(wide) or not route.is_open(narrow) }
+  claim 1 <= remaining(narrow).size <= remaining(wide).size
+
+  some_route_is_always_open(narrow)
+  fewer_pass(Route.all, route => route.is_open(narrow), route => route.is_open(wide))
+}
+
+proof fn fewer_pass(routes: [Route], strict: fn(Route) -> Bool, loose: fn(Route) -> Bool) {
+  require every route: Route { loose(route) or not strict(route) }
+  claim routes.count(strict) <= routes.count(loose)
+
+  if routes.size > 0 { fewer_pass(routes[1..], strict, loose) }
 }
