@@ -1,54 +1,30 @@
-// The clerk's visit with one family. The family itself is private to this file, so that no view can
-// draw a card's answer.
-import ./rules/admissions_key { Step, next_step }
+// The clerk's visit with one family. It's all in one var, so Next family can't miss a part.
 import ./rules/answers { Answer }
-import ./rules/family { Family }
-import ./rules/languages { Language }
-import ./rules/plan { standings }
 import ./rules/questions { Choice, Question, Scope }
-import ./rules/routes { remaining }
+import ./rules/tablet { Tab, Tablet }
 
 // A new screen puts new buttons under the finger, so it ignores taps while it fades in.
 pub const fade_time = 300ms
 
-// What the parent sees while the tablet is turned. Once it's answered, it holds no trace of how.
-pub type Card = asking(Question, List<Choice>) | answered
+var state = Tablet()
+live shown = @state.shown()
 
-pub type Tab = child(position: Int) | everyone
+pub live selected_tab = @shown.tab
+pub live shows_everyone = @shown.tab is :everyone
+pub live card = @shown.card
+pub live language = @shown.language
+pub live reopened = @shown.reopened
 
-var family = Family()
-
-// The position of the child who is being asked about.
-var current = 0
-pub var shows_everyone = false
-pub var card: Card? = none
-pub var language = Language.english
-
-// A spoken question whose answer the clerk has gone back to.
-pub var reopened: Question? = none
-
-pub live selected_tab = if @shows_everyone { Tab.everyone } else { Tab.child(@current) }
-pub live children = standings(@family)
-pub live is_begun = @family != Family()
+pub live children = @shown.children
+pub live is_begun = @shown.is_begun
 pub live is_finished = @children.all(child => child.place() is not none)
 
-pub live child_name = @family.children[@current].name
-pub live child_label = @family.children[@current].label()
-live answers = @family.answers_for(@current)
-
-pub live step = if @reopened is some(question) {
-  Step.ask_aloud(question)
-} else {
-  next_step(@answers)
-}
-
-pub live spoken = @answers.spoken()
-
-pub live answered_cards =
-  Question.all.filter(question => question.is_delicate and @answers.has(question))
-
-// If a card's answer shrank a route, anyone watching could work out what it was.
-pub live shown_routes = remaining(@spoken)
+pub live child_name = @shown.child_name
+pub live child_label = @shown.child_label
+pub live step = @shown.step
+pub live spoken = @shown.spoken
+pub live answered_cards = @shown.answered_cards
+pub live shown_routes = @shown.routes
 
 pub fn subject(scope: Scope) -> Text {
   if scope is :household { "the household" } else { @child_label }
@@ -68,30 +44,23 @@ fn take_tap() -> Bool {
 }
 
 pub fn answer_aloud(answer: Answer) {
-  if not take_tap() { return }
-  @family.record(@current, answer)
-  @reopened = none
+  if take_tap() { @state.answer_aloud(answer) }
 }
 
-pub fn reopen(question: Question) {
-  require not question.is_delicate
-
-  @reopened = question
-}
+pub fn reopen(question: Question) { @state.reopen(question) }
 
 pub fn erase(question: Question) {
   fade_in()
-  @family.erase(@current, question)
-  @reopened = none
+  @state.erase(question)
 }
 
 // Shows the card that the key calls for, or the clerk's side if it calls for none.
 pub fn show_card() {
   if not take_tap() { return }
-  @card = if @step is :show_card(question) {
-    :asking(question, shuffled(question.choices()))
+  if @step is :show_card(question) {
+    @state.show_card(question, shuffled(question.choices()))
   } else {
-    none
+    @state.put_card_away()
   }
 }
 
@@ -102,41 +71,30 @@ fn shuffled(take choices: List<Choice>) -> List<Choice> {
 }
 
 pub fn answer_card(answer: Answer) {
-  if not take_tap() { return }
-  @family.record(@current, answer)
-  @card = :answered
+  if take_tap() { @state.answer_card(answer) }
 }
 
-pub fn switch_language() { @language = @language.other() }
+pub fn switch_language() { @state.switch_language() }
 
 pub fn put_card_away() {
   fade_in()
-  @card = none
+  @state.put_card_away()
 }
 
-pub fn turn_to(tab: Tab) {
-  if tab is :child(position) { @current = position }
-  @shows_everyone = tab is :everyone
-  @reopened = none
-}
+pub fn turn_to(tab: Tab) { @state.turn_to(tab) }
 
-pub fn rename(name: Str) { @family.rename(@current, name) }
+pub fn rename(name: Str) { @state.rename(name) }
 
 pub fn add_sibling() {
-  if not take_tap() { return }
-  @family.add_sibling()
-  turn_to(:child(@family.children.size - 1))
+  if take_tap() { @state.add_sibling() }
 }
 
 pub fn remove_child() {
   fade_in()
-  @family.remove(@current)
-  turn_to(:child(max(@current - 1, 0)))
+  @state.remove_child()
 }
 
 pub fn next_family() {
-  put_card_away()
-  @family = Family()
-  @language = :english
-  turn_to(:child(0))
+  fade_in()
+  @state = Tablet()
 }

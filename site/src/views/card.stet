@@ -4,7 +4,8 @@ import widgets/dialog
 import ../rules/answers { Answer }
 import ../rules/languages { Phrase, label_in, prompt_in }
 import ../rules/questions { Choice, Question, hint, topic }
-import ../visit { Card }
+import ../rules/tablet { Card }
+import ../visit
 
 // This side faces the line, so it doesn't say what the card asks.
 pub view TurnTheTablet(question: Question) {

@@ -3,7 +3,8 @@ import icons { Icon }
 import widgets/dialog
 import widgets/tabs
 import ../rules/plan { Place }
-import ../visit { Tab }
+import ../rules/tablet { Tab }
+import ../visit
 
 pub view TopBar(...header) {
   <header ...>
