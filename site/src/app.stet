@@ -1,5 +1,6 @@
 import widgets/dialog
 import widgets/tabs
+import ./rules/family { Family }
 import ./views/branch { Branch }
 import ./views/card { ParentsSide, TurnTheTablet }
 import ./views/family_plan { FamilyPlan }
@@ -8,6 +9,9 @@ import ./views/outcome { GoIndoors, GoToDesk }
 import ./views/question { SpokenQuestion }
 import ./views/top_bar { TopBar }
 import ./visit
+
+// Nothing but a tap on an answer records one.
+claim never uses Family.record except [visit.answer_aloud, visit.answer_card]
 
 view Page() {
   if visit.card is some(card) { <ParentsSide card={card}/> } else { <ClerksSide/> }

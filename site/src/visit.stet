@@ -9,6 +9,9 @@ pub const fade_time = 300ms
 var state = Tablet()
 live shown = @state.shown()
 
+// The prover takes no claim about a var until it has seen that the var's type has a value.
+pub spec fn some_tablet() -> Tablet { Tablet() }
+
 pub live selected_tab = @shown.tab
 pub live shows_everyone = @shown.tab is :everyone
 pub live card = @shown.card
@@ -43,34 +46,38 @@ fn take_tap() -> Bool {
   true
 }
 
+// To the prover, starting an action may change any var. So the claims below name the call that a
+// tap makes, and Tablet's own claims say what that call does.
 pub fn answer_aloud(answer: Answer) {
+  claim take_tap returned false or Tablet.answer_aloud(answer: answer) called
+
   if take_tap() { @state.answer_aloud(answer) }
 }
 
 pub fn reopen(question: Question) { @state.reopen(question) }
 
 pub fn erase(question: Question) {
+  claim Tablet.erase(question: question) called
+
   fade_in()
   @state.erase(question)
 }
 
-// Shows the card that the key calls for, or the clerk's side if it calls for none.
 pub fn show_card() {
-  if not take_tap() { return }
-  if @step is :show_card(question) {
-    @state.show_card(question, shuffled(question.choices()))
-  } else {
-    @state.put_card_away()
-  }
+  if take_tap() { @state.show_card(shuffled(Choice.all)) }
 }
 
 // With the choices in a new order each time, where a finger lands says nothing.
 fn shuffled(take choices: List<Choice>) -> List<Choice> {
+  claim is_permutation(result, old choices)
+
   for i in 1..choices.size { choices.swap(i, Random.below(i + 1)) }
   choices
 }
 
 pub fn answer_card(answer: Answer) {
+  claim take_tap returned false or Tablet.answer_card(answer: answer) called
+
   if take_tap() { @state.answer_card(answer) }
 }
 
@@ -95,6 +102,8 @@ pub fn remove_child() {
 }
 
 pub fn next_family() {
+  claim identical(@state, Tablet())
+
   fade_in()
   @state = Tablet()
 }

@@ -21,7 +21,7 @@ pub fn Answer.label(self) -> Text {
 // Each question has a slot, which can only hold an answer to that question.
 pub type Answers { slots: List<Answer?> }
   claim @slots.size == Question.all.size
-  claim every question: Question {
+  claim every question in Question.all {
     if @slots[Int(question)] is some(answer) { answer.question() == question }
   }
 

@@ -90,4 +90,12 @@ pub fn Family.remove(edit self, child: Int) {
   _ = @children.remove(child)
 }
 
-pub fn Family.rename(edit self, child: Int, name: Str) { @children[child].name = name }
+pub fn Family.rename(edit self, child: Int, name: Str) {
+  require 0 <= child < @children.size
+  claim @household == old @household and @children.size == old @children.size
+  claim every other, was in old @children {
+    @children[other] == if other == child { Child { ..was, name } } else { was }
+  }
+
+  @children[child].name = name
+}

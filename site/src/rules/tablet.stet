@@ -23,8 +23,30 @@ pub type Tablet {
   // A spoken question whose answer the clerk has gone back to.
   reopened: Question? = none,
 }
+  claim 0 <= @current < @family.children.size
+  claim if @reopened is some(question) { not question.is_delicate }
+  // A card is only ever up while the key calls for it, for the child who is being asked about.
+  claim if @card is some(:asking(question, _)) {
+    next_step(@family.answers_for(@current)) == :show_card(question)
+  }
 
-pub fn Tablet.new() -> Tablet { Tablet { family: Family() } }
+pub fn Tablet.new() -> Tablet {
+  claim result.family.children.size == 1 and result.family.children[0].name == ""
+  claim every question: Question { result.answer(0, question) is none }
+  claim result.tab() == :child(0) and result.language is :english
+  claim result.card is none and result.reopened is none
+
+  Tablet { family: Family() }
+}
+
+fn Tablet.tab(self) -> Tab {
+  if @shows_everyone { :everyone } else { :child(@current) }
+}
+
+fn Tablet.step(self) -> Step {
+  if @reopened is some(question) { return :ask_aloud(question) }
+  next_step(@family.answers_for(@current))
+}
 
 // All that a view can draw from.
 pub data Shown {
@@ -44,10 +66,23 @@ pub data Shown {
 }
 
 pub fn Tablet.shown(self) -> Shown {
+  // The tab, the name, the notes and the question or result are all the same child's.
+  claim if result.tab is :child(position) { position == @current }
+  claim result.child_name == @family.children[@current].name
+  claim result.child_label == @family.children[@current].label()
+  claim every question: Question {
+    result.spoken.get(question)
+      == if question.is_delicate { none } else { @answer(@current, question) }
+  }
+
+  claim if @reopened is none { result.step == next_step(@family.answers_for(@current)) }
+  claim if result.step is :ask_aloud(question) { not question.is_delicate }
+  claim result.card == @card
+
   child = @family.children[@current]
   answers = @family.answers_for(@current)
   Shown {
-    tab: if @shows_everyone { :everyone } else { :child(@current) },
+    tab: @tab(),
     card: @card,
     language: @language,
     reopened: @reopened,
@@ -55,7 +90,7 @@ pub fn Tablet.shown(self) -> Shown {
     children: standings(@family),
     child_name: child.name,
     child_label: child.label(),
-    step: if @reopened is some(question) { :ask_aloud(question) } else { next_step(answers) },
+    step: @step(),
     spoken: answers.spoken(),
     answered_cards: Question.all.filter(question => question.is_delicate and answers.has(question)),
     // If a card's answer shrank a route, anyone watching could work out what it was.
@@ -63,50 +98,135 @@ pub fn Tablet.shown(self) -> Shown {
   }
 }
 
+spec fn Tablet.answer(self, child: Int, question: Question) -> Answer? {
+  require 0 <= child < @family.children.size
+
+  @family.answers_for(child).get(question)
+}
+
+// Whether the child who was on screen now has this answer, as do the siblings if it's the
+// household's. That child is still on screen, and no other answer has changed.
+spec fn is_recorded(before: Tablet, after: Tablet, asked: Question, answer: Answer?) -> Bool {
+  after.current == before.current
+    and after.family.children.size == before.family.children.size
+    and every child in 0..after.family.children.size {
+      every question: Question {
+        if question == asked and (child == before.current or asked.scope is :household) {
+          after.answer(child, question) == answer
+        } else {
+          after.answer(child, question) == before.answer(child, question)
+        }
+      }
+    }
+}
+
 pub fn Tablet.answer_aloud(edit self, answer: Answer) {
+  claim is_recorded(old self, self, answer.question(), answer)
+
+  @back_to_the_key()
   @family.record(@current, answer)
-  @reopened = none
+}
+
+pub fn Tablet.answer_card(edit self, answer: Answer) {
+  claim is_recorded(old self, self, answer.question(), answer)
+  claim @card is some(:answered)
+
+  @card = :answered
+  @family.record(@current, answer)
+}
+
+pub fn Tablet.erase(edit self, question: Question) {
+  claim is_recorded(old self, self, question, none)
+
+  @back_to_the_key()
+  @family.erase(@current, question)
 }
 
 pub fn Tablet.reopen(edit self, question: Question) {
   require not question.is_delicate
+  claim identical(self, Tablet { ..old self, card: none, reopened: question })
 
+  @card = none
   @reopened = question
 }
 
-pub fn Tablet.erase(edit self, question: Question) {
-  @family.erase(@current, question)
-  @reopened = none
+// Shows the card that the key calls for, or the clerk's side if it calls for none. The card takes
+// its own choices from `deck`, in that order.
+pub fn Tablet.show_card(edit self, deck: [Choice]) {
+  claim identical(self, Tablet { ..old self, card: @card })
+  claim (@card is some(:asking(_, _))) == (@step() is :show_card(_))
+  claim if @card is some(:asking(question, choices)) {
+    every choice: Choice {
+      choices.has(choice) == (deck.has(choice) and choice.question == question)
+    }
+  }
+
+  @card = if @step() is :show_card(question) {
+    :asking(question, deck.filter(choice => choice.question == question))
+  } else {
+    none
+  }
 }
 
-pub fn Tablet.show_card(edit self, question: Question, take choices: List<Choice>) {
-  @card = :asking(question, choices)
+pub fn Tablet.put_card_away(edit self) {
+  claim identical(self, Tablet { ..old self, card: none })
+
+  @card = none
 }
 
-pub fn Tablet.answer_card(edit self, answer: Answer) {
-  @family.record(@current, answer)
-  @card = :answered
+pub fn Tablet.switch_language(edit self) {
+  claim identical(self, Tablet { ..old self, language: @language })
+
+  @language = @language.other()
 }
-
-pub fn Tablet.put_card_away(edit self) { @card = none }
-
-pub fn Tablet.switch_language(edit self) { @language = @language.other() }
 
 pub fn Tablet.turn_to(edit self, tab: Tab) {
+  require if tab is :child(position) { 0 <= position < @family.children.size }
+  claim @tab() == tab and @reopened is none and identical(@family, old @family)
+
+  @back_to_the_key()
   if tab is :child(position) { @current = position }
   @shows_everyone = tab is :everyone
-  @reopened = none
 }
 
-pub fn Tablet.rename(edit self, name: Str) { @family.rename(@current, name) }
+spec fn keeps_every_answer(before: Tablet, after: Tablet) -> Bool {
+  before.family.children.size <= after.family.children.size
+    and every child in 0..before.family.children.size {
+      every question: Question {
+        after.answer(child, question) == before.answer(child, question)
+      }
+    }
+}
+
+pub fn Tablet.rename(edit self, name: Str) {
+  claim keeps_every_answer(old self, self)
+  claim @current == old @current and @family.children[@current].name == name
+
+  @card = none
+  @family.rename(@current, name)
+}
 
 pub fn Tablet.add_sibling(edit self) {
+  claim @family.children.size == old @family.children.size + 1
+  claim @tab() == :child(old @family.children.size)
+  claim keeps_every_answer(old self, self)
+
+  @back_to_the_key()
   @family.add_sibling()
   @turn_to(:child(@family.children.size - 1))
 }
 
 pub fn Tablet.remove_child(edit self) {
+  require @family.children.size >= 2
+  claim @family.children
+    == (old @family.children)[..old @current] + (old @family.children)[old @current + 1..]
+
   removed = @current
   @turn_to(:child(max(removed - 1, 0)))
   @family.remove(removed)
+}
+
+fn Tablet.back_to_the_key(edit self) {
+  @card = none
+  @reopened = none
 }

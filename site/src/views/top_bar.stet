@@ -62,6 +62,8 @@ fn status(place: Place?) -> Text {
 
 // There's no Undo, since that would mean keeping the answers of a family who has gone.
 fn leave_family() {
+  claim visit.next_family called or dialog.confirm returned false
+
   if visit.is_begun and not visit.is_finished {
     is_sure = await dialog.confirm(
       "Leave this family unfinished?",
