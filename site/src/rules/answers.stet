@@ -95,3 +95,13 @@ pub fn combined(household: Answers, own: Answers) -> Answers {
 
   Answers { slots }
 }
+
+// There's nothing in an Answers but its answers.
+pub proof fn same_answers(one: Answers, other: Answers) {
+  require every question: Question { one.get(question) == other.get(question) }
+  claim one == other
+
+  prove every slot in 0..Question.all.size {
+    one.get(Question.all[slot]) == other.get(Question.all[slot])
+  }
+}

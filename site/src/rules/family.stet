@@ -1,5 +1,5 @@
 // One family: the answers that its children share, and each child's own.
-import ./answers { Answer, Answers, combined }
+import ./answers { Answer, Answers, combined, same_answers }
 import ./questions { Question }
 
 // The number stands in for a name, and doesn't change when a sibling is removed.
@@ -98,4 +98,35 @@ pub fn Family.rename(edit self, child: Int, name: Str) {
   }
 
   @children[child].name = name
+}
+
+// Whether two families have said the same aloud and answered the same cards, whatever they tapped.
+pub spec fn differ_only_in_taps(one: Family, other: Family) -> Bool {
+  look_alike(one.household, other.household)
+    and one.children.size == other.children.size
+    and every position, child in one.children {
+      child.number == other.children[position].number
+        and child.name == other.children[position].name
+        and look_alike(child.own, other.children[position].own)
+    }
+}
+
+spec fn look_alike(one: Answers, other: Answers) -> Bool {
+  every question: Question {
+    if question.is_delicate {
+      one.has(question) == other.has(question)
+    } else {
+      one.get(question) == other.get(question)
+    }
+  }
+}
+
+pub proof fn only_a_new_family_looks_new(one: Family, other: Family) {
+  require differ_only_in_taps(one, other)
+  claim if one == Family() { other == Family() }
+
+  if one == Family() {
+    same_answers(one.household, other.household)
+    same_answers(one.children[0].own, other.children[0].own)
+  }
 }

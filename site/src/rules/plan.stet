@@ -7,6 +7,13 @@ import ./routes { Desk }
 pub data Standing { key number: Int, label: Text, step: Step, papers: List<Paper> }
 
 pub fn standings(family: Family) -> List<Standing> {
+  claim result.size == family.children.size
+  claim every position, child in result {
+    child.label == family.children[position].label()
+      and child.step == next_step(family.answers_for(position))
+      and child.papers == papers_for(family.answers_for(position))
+  }
+
   List.filled_by(family.children.size, position => standing(family, position))
 }
 
@@ -34,6 +41,12 @@ pub fn Standing.place(self) -> Place? {
 
 // The conversation indoors comes first, since it may send a child to a sibling's desk.
 pub fn stops(children: [Standing]) -> List<Place> {
+  claim result.has(:indoors) == any child in children { child.step is :go_indoors }
+  claim every desk: Desk {
+    result.has(:desk(desk))
+      == any child in children { child.step is :go_to_desk(route) and route.desk == desk }
+  }
+
   var places = Desk.all.map(desk => Place.desk(desk))
   places.insert(0, :indoors)
   places.filter(place => children.any(child => child.place() == some(place)))

@@ -1,9 +1,10 @@
 // All that the tablet holds during a visit, and what each tap does to it. The fields are private,
 // so the page can only read them through `shown`, which has no card's answer.
 import ./admissions_key { Step, next_step }
-import ./answers { Answer, Answers }
-import ./family { Family }
+import ./answers { Answer, Answers, same_answers }
+import ./family { Family, differ_only_in_taps, only_a_new_family_looks_new }
 import ./languages { Language }
+import ./papers { cards_never_change_the_papers }
 import ./plan { Standing, standings }
 import ./questions { Choice, Question }
 import ./routes { Route, remaining }
@@ -77,7 +78,7 @@ pub fn Tablet.shown(self) -> Shown {
 
   claim if @reopened is none { result.step == next_step(@family.answers_for(@current)) }
   claim if result.step is :ask_aloud(question) { not question.is_delicate }
-  claim result.card == @card
+  claim result.card == @card and result.children == standings(@family)
 
   child = @family.children[@current]
   answers = @family.answers_for(@current)
@@ -229,4 +230,37 @@ pub fn Tablet.remove_child(edit self) {
 fn Tablet.back_to_the_key(edit self) {
   @card = none
   @reopened = none
+}
+
+// Which reply was tapped on a card reaches the views only through each child's next step. This
+// covers any field that's added to Shown or Standing.
+pub proof fn a_cards_answer_shows_only_in_the_steps(one: Tablet, other: Tablet, child: Int) {
+  require differ_only_in_taps(one.family, other.family)
+  require one.current == other.current and one.shows_everyone == other.shows_everyone
+  require one.card == other.card
+    and one.language == other.language
+    and one.reopened == other.reopened
+  require 0 <= child < one.family.children.size
+
+  spec mine = one.shown()
+  spec theirs = other.shown()
+  claim mine == Shown { ..theirs, step: mine.step, children: mine.children }
+  claim mine.children[child]
+    == Standing { ..theirs.children[child], step: mine.children[child].step }
+
+  spec my_answers = one.family.answers_for(one.current)
+  spec their_answers = other.family.answers_for(one.current)
+  prove every question: Question { my_answers.has(question) == their_answers.has(question) }
+  same_answers(my_answers.spoken(), their_answers.spoken())
+  prove mine.spoken == theirs.spoken
+  prove mine.routes == theirs.routes
+  filter_same(
+    Question.all,
+    question => question.is_delicate and my_answers.has(question),
+    question => question.is_delicate and their_answers.has(question),
+  )
+  prove mine.answered_cards == theirs.answered_cards
+  only_a_new_family_looks_new(one.family, other.family)
+  only_a_new_family_looks_new(other.family, one.family)
+  cards_never_change_the_papers(one.family.answers_for(child), other.family.answers_for(child))
 }
