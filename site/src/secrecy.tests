@@ -1,0 +1,162 @@
+// No screen spells out a card's answer. Each test plays one visit again for every way of answering
+// its cards, and compares what an onlooker gets after each tap.
+import test_tabs { BrowserTab, css, open_tab }
+import ./clerk { answer_cards, tap, with_no_papers }
+import ./onlooker { delicate_words_in, transcript }
+import ./rules/questions { Question }
+import ./rules/routes { Desk, Route }
+
+with test_tabs
+
+fn replies_to(question: Question) -> List<Text> {
+  question.choices().map(choice => "{choice.label}") + ["Don’t know", "Rather not say"]
+}
+
+fn without_directions(take text: Text) -> Text {
+  for route in Route.all { text = text.replace(route.form, "FORM") }
+  for desk in Desk.all {
+    text = text.replace(desk.place, "PLACE").replace("esk {desk.number}", "esk N")
+  }
+
+  text
+}
+
+// What a screen may depend on, besides the taps that the line has heard.
+fn excuse(tab: BrowserTab, cards_answered: Int) -> Text {
+  // Erasing needs a button for each card.
+  if tab.is_visible("Erase nothing") { return "{cards_answered} cards, {sent_to(tab, "Indoors")}" }
+
+  // The plan is laid out by desk.
+  if tab.count(css(".stop")) > 0 {
+    return Desk.all.map(desk => sent_to(tab, "Desk {desk.number}")).join(", ")
+  }
+
+  sent_to(tab, "Indoors")
+}
+
+fn sent_to(tab: BrowserTab, place: Str) -> Text {
+  marks = tab.texts(css(".tab")).map(text => if text.contains(place) { "x" } else { "-" })
+  "{place} {marks.join("")}"
+}
+
+// Remembers how each moment of a visit looked the first time.
+type Onlooker { seen: Map<Text, Text> = Map(), compared: List<Text> = [] }
+
+fn Onlooker.look(edit self, tab: BrowserTab, moment: Str) {
+  now = without_directions(transcript(tab))
+  expect delicate_words_in(now) == []
+  if @seen.has(moment) { @compared.push(moment) }
+  expect @seen.get_or_insert(moment, now) == now
+}
+
+// Answers each card as it comes up, and returns those that did.
+fn Onlooker.watch(edit self, taps: [Str], housing: Str, custody: Str) -> List<Question> {
+  tab = open_tab("/")
+  var cards = List<Question>()
+  for step, label in taps {
+    tap(tab, [label])
+    if tab.is_visible("Show the card") {
+      @look(tab, "the cue at tap {step}, {excuse(tab, cards.size)}")
+      tap(tab, ["Show the card"])
+    }
+
+    while tab.is_visible("Close without answering") {
+      is_housing = tab.is_visible(Question.housing.prompt)
+      cards.push(if is_housing { :housing } else { :custody })
+      tap(tab, [if is_housing { housing } else { custody }])
+      @look(tab, "after any card")
+      tap(tab, ["Continue"])
+    }
+
+    if not cards.is_empty() { @look(tab, "tap {step}, {excuse(tab, cards.size)}") }
+  }
+
+  tab.close()
+  cards
+}
+
+fn expect_no_tap_shows(taps: [Str]) {
+  var onlooker = Onlooker {}
+  for housing in replies_to(:housing) {
+    var cards = List<Question>()
+    for custody in replies_to(:custody) {
+      cards = onlooker.watch(taps, housing, custody)
+      if not cards.has(:custody) { break }
+    }
+
+    if not cards.has(:housing) { break }
+  }
+
+  // The last screen was compared with another run's, and not excused every time.
+  expect onlooker.compared.any(moment => moment.starts_with("tap {taps.size - 1},"))
+}
+
+fn tab_of(name: Str) -> Text { css(".tab strong", text: name) }
+
+test "an onlooker would notice a card's words, and a screen reader's labels" {
+  tab = with_no_papers()
+  tap(tab, ["Show the card"])
+  expect delicate_words_in(transcript(tab)) == ["temporary", "long-term", "motel", "shelter"]
+  tap(tab, ["Close without answering"])
+  answer_cards(tab, [:temporary_home])
+  heard = transcript(tab)
+  for label in ["Children", "The way from the gate to desk 2", "Answers so far"] {
+    expect heard.lines().has(label)
+  }
+}
+
+// There's a child here for each desk, so that the plan of each route that a card settles is
+// compared with an ordinary one's. The last child's ordinary route is never known.
+test "no tap shows on a result, at a desk or indoors, or on the family's plan" {
+  set_time_limit(5m)
+  said: List<Str> = each(
+    ["The Linden zone", "Grades 1 to 5", "At home, or not in school"],
+    ["The Linden zone", "Grades 1 to 5", "At school, in English"],
+    ["The Linden zone", "Pre-K"],
+    ["Outside Millbrook", "Yes"],
+    ["Outside Millbrook", "Don’t know"],
+  )
+  expect_no_tap_shows(
+    ["No, new here"]
+      + said
+      + ["Not with me", "Not with me", "Add a sibling", "Yes, returning", tab_of("Everyone")]
+  )
+}
+
+test "no tap shows when one paper was brought, or the parent held back about them" {
+  set_time_limit(5m)
+  (lease, certificate) = each(
+    ("Yes, it’s here", "Not with me"),
+    ("Not with me", "Yes, it’s here"),
+    ("Don’t know", "Rather not say"),
+  )
+  expect_no_tap_shows([
+    "No, new here",
+    "The Linden zone",
+    "Kindergarten",
+    lease,
+    certificate,
+    "Add a sibling",
+    tab_of("Everyone"),
+  ])
+}
+
+test "no tap shows on a sibling's screens, from the household's card or the sibling's own" {
+  set_time_limit(5m)
+  expect_no_tap_shows([
+    "No, new here", "The Linden zone", "Kindergarten", "Not with me", "Yes, it’s here",
+    "Add a sibling", "No, new here", "Pre-K", each("Not with me", "Don’t know"),
+    tab_of("Child 1"), tab_of("Everyone"),
+  ])
+}
+
+test "no tap shows in a dialog, or while the clerk corrects an answer" {
+  set_time_limit(5m)
+  expect_no_tap_shows([
+    "No, new here", "Elsewhere in Millbrook", "Not with me", "Not with me",
+    "Quiet questions Hidden", "Erase nothing",
+    "Add a sibling", "Next family", "Stay", "Remove Child 2", "Remove",
+    "Birth certificate Not with me", "Yes, it’s here", "Lease or bill Not with me",
+    "Yes, it’s here",
+  ])
+}
