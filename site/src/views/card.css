@@ -42,6 +42,9 @@
   border-radius: 0;
   background: #111d17;
   animation: none;
+  /* A press that slides or lingers would otherwise highlight a reply's words. */
+  -webkit-user-select: none;
+  user-select: none;
 }
 
 .face {
