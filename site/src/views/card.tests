@@ -63,6 +63,36 @@ test "either choice may come first" {
   expect firsts.size == 2
 }
 
+test "three choices come in every order" {
+  tab = with_no_papers()
+  answer_cards(tab, [:own_home])
+  var orders = Set<List<Text>>()
+  for _ in 0..100 {
+    _ = orders.add(tab.texts(css(".choices button")))
+    if orders.size == 6 { break }
+    tap(tab, ["Close without answering", "Show the card"])
+  }
+
+  expect orders.size == 6
+}
+
+test "each Spanish choice leads where its meaning should" {
+  (reply, form) = each(
+    ("En un lugar temporal", "E-22"),
+    ("sin orden judicial", "E-33"),
+    ("Un familiar o tutor", "E-32"),
+    ("familia de acogida", "E-12"),
+  )
+  tab = with_no_papers()
+  tap(tab, ["Show the card", "Español"])
+  if form != "E-22" {
+    tap(tab, [css(".reply", showing: "vivienda estable"), "Continuar"])
+  }
+
+  tap(tab, [css(".reply", showing: reply), "Continuar"])
+  expect tab.is_visible(form)
+}
+
 test "a choice doesn't move under the pointer" {
   tab = with_no_papers()
   tap(tab, ["Show the card"])

@@ -1,0 +1,94 @@
+// The proofs stop at the views. These tests cover which call each control makes, and what's drawn.
+import test_tabs { BrowserTab, css, open_tab }
+import ./clerk { answer_cards, heading, household_notes, own_notes, tap, with_no_papers }
+import ./onlooker { transcript }
+import ./rules/questions { topic }
+
+with test_tabs
+
+// Each u8 picks one of the buttons that are on screen.
+type Move = reply(u8) | correct(note: u8, reply: u8) | turn_to(u8) | add_sibling | remove_child
+type Moves = List<Move> where it.size <= 8
+
+// The notes that a clerk would keep on paper.
+type Sheet { label: Text, said: Map<Question, Text> = Map() }
+type Notebook { household: Map<Question, Text> = Map(), sheets: List<Sheet>, open: Int = 0 }
+
+fn lines_of(said: Map<Question, Text>) -> List<Text> {
+  Question.all.filter_map(question => said.get(question).map(reply => "{topic(question)} {reply}"))
+}
+
+// Returns the text of the match that it tapped, or none if there's no match.
+fn tap_one_of(tab: BrowserTab, selector: Str, pick: u8) -> Text? {
+  labels = tab.texts(css(selector))
+  if labels.is_empty() { return none }
+  label = labels[Int(pick) % labels.size]
+  tap(tab, [css(selector, text: label)])
+  label
+}
+
+fn Notebook.reply(edit self, tab: BrowserTab, pick: u8) {
+  prompt = heading(tab)
+  question = Question.all.first_where(asked => asked.prompt == prompt) else return
+  reply = tap_one_of(tab, "main button", pick) else panic("a question has replies")
+  if question is :area | :employer | :bill {
+    @household[question] = reply
+  } else {
+    @sheets[@open].said[question] = reply
+  }
+}
+
+fn Notebook.follow(edit self, tab: BrowserTab, move: Move) {
+  match move {
+    :reply(pick) => @reply(tab, pick)
+    :correct(note, pick) => if tap_one_of(tab, ".note", note) is not none { @reply(tab, pick) }
+    :turn_to(pick) => {
+      @open = Int(pick) % @sheets.size
+      tap(tab, [css(".tab strong", text: @sheets[@open].label)])
+    }
+    :add_sibling => {
+      tap(tab, ["Add a sibling"])
+      @open = @sheets.size
+      @sheets.push(Sheet { label: tab.texts(css(".tab strong"))[@open] })
+    }
+    :remove_child => if @sheets.size > 1 {
+      removed = @sheets.remove(@open)
+      tap(tab, ["Remove {removed.label}", "Remove"])
+      @open = max(@open - 1, 0)
+    }
+  }
+}
+
+fn Notebook.expect_on_screen(self, tab: BrowserTab) {
+  expect tab.texts(css("[aria-selected=true] strong")) == [@sheets[@open].label]
+  expect own_notes(tab) == lines_of(@sheets[@open].said)
+  expect household_notes(tab) == lines_of(@household)
+}
+
+test "each child's notes agree with a paper notebook" (moves: Moves) {
+  set_time_limit(5m)
+  tab = open_tab("/")
+  var notebook = Notebook { sheets: [Sheet { label: "Child 1" }] }
+  two_children: List<Move> = [:reply(1), :add_sibling, :reply(2)]
+  for move in two_children + moves {
+    notebook.follow(tab, move)
+    notebook.expect_on_screen(tab)
+  }
+
+  for position in 0..notebook.sheets.size {
+    notebook.follow(tab, :turn_to(u8(position)))
+    notebook.expect_on_screen(tab)
+  }
+}
+
+test "Next family leaves no word or label behind, whichever screen it's tapped on" {
+  fresh = transcript(open_tab("/"))
+  tab = with_no_papers()
+  tab.type("Child’s first name", "Maya")
+  answer_cards(tab, [:own_home, :foster_carer])
+  tap(tab, ["Add a sibling", "No, new here", "Pre-K", "Not with me"])
+  tab.type("Child’s first name", "Theo")
+  tap(tab, [each("Theo In progress", "Maya Desk 1", "Starting Pre-K", "Everyone Family plan")])
+  tap(tab, ["Next family", "Clear and move on"])
+  expect transcript(tab) == fresh
+}
