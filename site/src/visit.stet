@@ -9,6 +9,9 @@ pub const fade_time = 300ms
 var state = Tablet()
 live shown = @state.shown()
 
+// This holds nothing about a family. It only tells one family's children from the next's.
+var families_seen = 0
+
 // The prover takes no claim about a var until it has seen that the var's type has a value.
 pub spec fn some_tablet() -> Tablet { Tablet() }
 
@@ -22,6 +25,7 @@ pub live children = @shown.children
 pub live is_begun = @shown.is_begun
 pub live is_finished = @children.all(child => child.place() is not none)
 
+pub live child_id = (@families_seen, @shown.child_number)
 pub live child_name = @shown.child_name
 pub live child_label = @shown.child_label
 pub live step = @shown.step
@@ -105,5 +109,6 @@ pub fn next_family() {
   claim identical(@state, Tablet())
 
   fade_in()
+  @families_seen += 1
   @state = Tablet()
 }

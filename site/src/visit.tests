@@ -92,3 +92,18 @@ test "Next family leaves no word or label behind, whichever screen it's tapped o
   tap(tab, ["Next family", "Clear and move on"])
   expect transcript(tab) == fresh
 }
+
+test "the browser's Undo and Redo don't bring a name to another family or child" {
+  tab = open_tab("/")
+
+  // Only Chromium keeps a field's history, and asking for a layout moves the test there.
+  _ = tab.bounding_box("Child’s first name")
+  tap(tab, ["Yes, returning"])
+  tab.type("Child’s first name", "Mayas")
+  tab.press("backspace")
+  tap(tab, [each("Next family", "Add a sibling")])
+  for keys in ["ctrl+z", "ctrl+z", "ctrl+shift+z", "ctrl+shift+z"] {
+    tab.press_in("Child’s first name", keys)
+    expect tab.value("Child’s first name") == ""
+  }
+}

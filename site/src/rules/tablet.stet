@@ -58,6 +58,7 @@ pub data Shown {
   is_begun: Bool,
   children: List<Standing>,
   // The rest is about the child who is being asked about.
+  child_number: Int,
   child_name: Text,
   child_label: Text,
   step: Step,
@@ -89,6 +90,7 @@ pub fn Tablet.shown(self) -> Shown {
     reopened: @reopened,
     is_begun: @family != Family(),
     children: standings(@family),
+    child_number: child.number,
     child_name: child.name,
     child_label: child.label(),
     step: @step(),

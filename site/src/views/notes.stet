@@ -7,7 +7,8 @@ import ../visit
 pub view Notes(...aside) {
   <aside aria-label="Answers so far" ...>
     <section class="own">
-      <ChildsName/>
+      // Each child gets a new field, or the browser's Redo could bring back another's name.
+      <ChildsName key={visit.child_id}/>
       <Said scope={:child} if_empty="Answers collect here. Tap one to change it."/>
     </section>
     <section class="household">
