@@ -241,7 +241,6 @@ proof fn fewer_remain(narrow: Answers, wide: Answers) {
   require every route: Route { route.is_open(wide) or not route.is_open(narrow) }
   claim 1 <= remaining(narrow).size <= remaining(wide).size
 
-  some_route_is_always_open(narrow)
   fewer_pass(Route.all, route => route.is_open(narrow), route => route.is_open(wide))
 }
 

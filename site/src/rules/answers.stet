@@ -100,8 +100,4 @@ pub fn combined(household: Answers, own: Answers) -> Answers {
 pub proof fn same_answers(one: Answers, other: Answers) {
   require every question: Question { one.get(question) == other.get(question) }
   claim one == other
-
-  prove every slot in 0..Question.all.size {
-    one.get(Question.all[slot]) == other.get(Question.all[slot])
-  }
 }

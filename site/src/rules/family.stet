@@ -124,9 +124,4 @@ spec fn look_alike(one: Answers, other: Answers) -> Bool {
 pub proof fn only_a_new_family_looks_new(one: Family, other: Family) {
   require differ_only_in_taps(one, other)
   claim if one == Family() { other == Family() }
-
-  if one == Family() {
-    same_answers(one.household, other.household)
-    same_answers(one.children[0].own, other.children[0].own)
-  }
 }
