@@ -1,6 +1,5 @@
 // The key itself: given a child's answers so far, what happens next.
 import ./answers { Answers }
-import ./policy { some_route_is_always_open }
 import ./questions { Choice, Question }
 import ./routes { Route, remaining }
 

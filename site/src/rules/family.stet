@@ -1,5 +1,5 @@
 // One family: the answers that its children share, and each child's own.
-import ./answers { Answer, Answers, combined, same_answers }
+import ./answers { Answer, Answers, combined }
 import ./questions { Question }
 
 // The number stands in for a name, and doesn't change when a sibling is removed.

@@ -133,6 +133,7 @@ pub fn Tablet.answer_aloud(edit self, answer: Answer) {
 pub fn Tablet.answer_card(edit self, answer: Answer) {
   claim is_recorded(old self, self, answer.question(), answer)
   claim @card is some(:answered)
+  claim identical(self, Tablet { ..old self, family: @family, card: @card })
 
   @card = :answered
   @family.record(@current, answer)
@@ -223,6 +224,9 @@ pub fn Tablet.remove_child(edit self) {
   require @family.children.size >= 2
   claim @family.children
     == (old @family.children)[..old @current] + (old @family.children)[old @current + 1..]
+  claim every question: Question {
+    if question.scope is :household { @answer(0, question) == (old self).answer(0, question) }
+  }
 
   removed = @current
   @turn_to(:child(max(removed - 1, 0)))
