@@ -2,6 +2,7 @@ import test_tabs { css }
 import ../clerk {
   answer_cards, heading, household_notes, new_kindergartner, own_notes, tap, with_no_papers,
 }
+import ../rules/questions { Choice }
 
 with test_tabs
 
@@ -45,4 +46,22 @@ test "a wrong tap on one card can be erased, without asking the other again" {
   tap(tab, ["Quiet questions Hidden", "Erase the answer about Child 1"])
   answer_cards(tab, [:parent])
   expect tab.is_visible("E-33")
+}
+
+fn screen_after(cards: [Choice], labels: [Str]) -> Text {
+  tab = with_no_papers()
+  answer_cards(tab, cards)
+  tap(tab, labels)
+  tab.texts(css("aside, dialog")).join("\n")
+}
+
+test "the erase dialog doesn't tell a temporary home from a long-term one" {
+  open: List<Str> = ["Quiet questions Hidden"]
+  expect screen_after([:temporary_home], open).contains("Erase the answer about the household")
+  expect screen_after([:temporary_home], open) == screen_after([:own_home, :parent], open)
+}
+
+test "nor do the notes, once that answer is erased" {
+  erase: List<Str> = ["Quiet questions Hidden", "Erase the answer about the household"]
+  expect screen_after([:temporary_home], erase) == screen_after([:own_home, :parent], erase)
 }
