@@ -22,10 +22,7 @@ fn without_directions(take text: Text) -> Text {
 }
 
 // What a screen may depend on, besides the taps that the line has heard.
-fn excuse(tab: BrowserTab, cards_answered: Int) -> Text {
-  // Erasing needs a button for each card.
-  if tab.is_visible("Erase nothing") { return "{cards_answered} cards, {sent_to(tab, "Indoors")}" }
-
+fn excuse(tab: BrowserTab) -> Text {
   // The plan is laid out by desk.
   if tab.count(css(".stop")) > 0 {
     return Desk.all.map(desk => sent_to(tab, "Desk {desk.number}")).join(", ")
@@ -56,7 +53,7 @@ fn Onlooker.watch(edit self, taps: [Str], housing: Str, custody: Str) -> List<Qu
   for step, label in taps {
     tap(tab, [label])
     if tab.is_visible("Show the card") {
-      @look(tab, "the cue at tap {step}, {excuse(tab, cards.size)}")
+      @look(tab, "the cue at tap {step}, {excuse(tab)}")
       tap(tab, ["Show the card"])
     }
 
@@ -68,7 +65,7 @@ fn Onlooker.watch(edit self, taps: [Str], housing: Str, custody: Str) -> List<Qu
       tap(tab, ["Continue"])
     }
 
-    if not cards.is_empty() { @look(tab, "tap {step}, {excuse(tab, cards.size)}") }
+    if not cards.is_empty() { @look(tab, "tap {step}, {excuse(tab)}") }
   }
 
   tab.close()

@@ -100,7 +100,7 @@ pub fn Family.rename(edit self, child: Int, name: Str) {
   @children[child].name = name
 }
 
-// Whether two families have said the same aloud and answered the same cards, whatever they tapped.
+// Whether two families have said the same aloud, whichever cards they answered and however.
 pub spec fn differ_only_in_taps(one: Family, other: Family) -> Bool {
   look_alike(one.household, other.household)
     and one.children.size == other.children.size
@@ -113,15 +113,6 @@ pub spec fn differ_only_in_taps(one: Family, other: Family) -> Bool {
 
 spec fn look_alike(one: Answers, other: Answers) -> Bool {
   every question: Question {
-    if question.is_delicate {
-      one.has(question) == other.has(question)
-    } else {
-      one.get(question) == other.get(question)
-    }
+    question.is_delicate or one.get(question) == other.get(question)
   }
-}
-
-pub proof fn only_a_new_family_looks_new(one: Family, other: Family) {
-  require differ_only_in_taps(one, other)
-  claim if one == Family() { other == Family() }
 }

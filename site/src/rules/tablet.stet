@@ -2,7 +2,7 @@
 // so the page can only read them through `shown`, which has no card's answer.
 import ./admissions_key { Step, next_step }
 import ./answers { Answer, Answers, same_answers }
-import ./family { Family, differ_only_in_taps, only_a_new_family_looks_new }
+import ./family { Family, differ_only_in_taps }
 import ./languages { Language }
 import ./papers { cards_never_change_the_papers }
 import ./plan { Standing, standings }
@@ -238,10 +238,13 @@ fn Tablet.back_to_the_key(edit self) {
   @reopened = none
 }
 
-// Which reply was tapped on a card reaches the views only through each child's next step. This
+// Which cards were answered, and how, reaches the views only through each child's next step. This
 // covers any field that's added to Shown or Standing.
 pub proof fn a_cards_answer_shows_only_in_the_steps(one: Tablet, other: Tablet, child: Int) {
   require differ_only_in_taps(one.family, other.family)
+
+  // A card only follows a spoken answer, so it's never what begins a visit.
+  require (one.family == Family()) == (other.family == Family())
   require one.current == other.current and one.shows_everyone == other.shows_everyone
   require one.card == other.card
     and one.language == other.language
@@ -256,17 +259,8 @@ pub proof fn a_cards_answer_shows_only_in_the_steps(one: Tablet, other: Tablet, 
 
   spec my_answers = one.family.answers_for(one.current)
   spec their_answers = other.family.answers_for(one.current)
-  prove every question: Question { my_answers.has(question) == their_answers.has(question) }
   same_answers(my_answers.spoken(), their_answers.spoken())
   prove mine.spoken == theirs.spoken
   prove mine.routes == theirs.routes
-  filter_same(
-    Question.all,
-    question => question.is_delicate and my_answers.has(question),
-    question => question.is_delicate and their_answers.has(question),
-  )
-  prove mine.answered_cards == theirs.answered_cards
-  only_a_new_family_looks_new(one.family, other.family)
-  only_a_new_family_looks_new(other.family, one.family)
   cards_never_change_the_papers(one.family.answers_for(child), other.family.answers_for(child))
 }
