@@ -30,7 +30,7 @@ pub live child_name = @shown.child_name
 pub live child_label = @shown.child_label
 pub live step = @shown.step
 pub live spoken = @shown.spoken
-pub live answered_cards = @shown.answered_cards
+pub live rests_on_a_card = @shown.rests_on_a_card()
 pub live shown_routes = @shown.routes
 
 pub fn subject(scope: Scope) -> Text {

@@ -63,7 +63,6 @@ pub data Shown {
   child_label: Text,
   step: Step,
   spoken: Answers,
-  answered_cards: List<Question>,
   routes: List<Route>,
 }
 
@@ -95,10 +94,14 @@ pub fn Tablet.shown(self) -> Shown {
     child_label: child.label(),
     step: @step(),
     spoken: answers.spoken(),
-    answered_cards: Question.all.filter(question => question.is_delicate and answers.has(question)),
     // If a card's answer shrank a route, anyone watching could work out what it was.
     routes: remaining(answers.spoken()),
   }
+}
+
+// Whether a card's answer has taken the child on screen past where the spoken answers lead.
+pub fn Shown.rests_on_a_card(self) -> Bool {
+  @tab is :child(position) and @children[position].step != next_step(@spoken)
 }
 
 spec fn Tablet.answer(self, child: Int, question: Question) -> Answer? {

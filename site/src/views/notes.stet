@@ -15,7 +15,7 @@ pub view Notes(...aside) {
       <h2 class="eyebrow"><Icon name={icons.house}/>"Household"</h2>
       <Said scope={:household} if_empty="These are asked once, and kept for siblings."/>
     </section>
-    if not visit.answered_cards.is_empty() { <HiddenAnswers/> }
+    if visit.rests_on_a_card { <HiddenAnswers/> }
   </aside>
 }
 
@@ -67,7 +67,8 @@ view Said(scope: Scope, if_empty: Str) {
   }
 }
 
-// This is one row however many cards were answered, since even their number says something.
+// The row and its dialog are the same whichever cards were answered, since even that says
+// something.
 view HiddenAnswers() {
   var is_erasing = false
 
@@ -87,7 +88,8 @@ view HiddenAnswers() {
         <p>
           "A card’s answer can’t be shown, but it can be erased. If the route still depends on it, the card comes up again."
         </p>
-        for question in visit.answered_cards {
+        <p class="muted">"Both are offered, whichever cards came up."</p>
+        for question in Question.all.filter(asked => asked.is_delicate) {
           <button on.click={erase(question)}>
             "Erase the answer about {visit.subject(question.scope)}"
           </button>

@@ -48,6 +48,33 @@ test "a wrong tap on one card can be erased, without asking the other again" {
   expect tab.is_visible("E-33")
 }
 
+test "every reply can be erased, and its card then comes up again" {
+  tab = with_no_papers()
+  expect not tab.is_visible("Quiet questions Hidden")
+  reply = each(Choice.own_home.label, Choice.temporary_home.label, "Don’t know", "Rather not say")
+  tap(tab, ["Show the card", reply])
+  tab.press("escape")
+  tap(tab, ["Quiet questions Hidden", "Erase the answer about the household", "Show the card"])
+  expect tab.is_visible("Where is your family staying at the moment?")
+}
+
+test "erasing a card that never came up changes nothing" {
+  tab = with_no_papers()
+  answer_cards(tab, [:temporary_home])
+  before = tab.texts(css("body"))
+  tap(tab, ["Quiet questions Hidden", "Erase the answer about Child 1"])
+  expect tab.texts(css("body")) == before
+}
+
+test "a sibling's notes offer the household's card once it bears on the sibling" {
+  tab = with_no_papers()
+  answer_cards(tab, [:temporary_home])
+  tap(tab, ["Add a sibling", "No, new here", "Pre-K"])
+  expect not tab.is_visible("Quiet questions Hidden")
+  tap(tab, ["Yes, it’s here"])
+  expect tab.is_visible("Quiet questions Hidden")
+}
+
 fn screen_after(cards: [Choice], labels: [Str]) -> Text {
   tab = with_no_papers()
   answer_cards(tab, cards)
