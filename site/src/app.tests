@@ -17,6 +17,14 @@ test "a double tap doesn't answer the next question too" {
   expect heading(tab) == "Which part of town are you coming from?"
 }
 
+test "a double tap on Stay doesn't answer the question behind the dialog" {
+  tab = open_tab("/")
+  tap(tab, ["No, new here", "Next family"])
+  tab.click("Stay")
+  tab.click("Outside Millbrook")
+  expect heading(tab) == "Which part of town are you coming from?"
+}
+
 test "the keyboard starts from each new heading" {
   tab = open_tab("/")
   tap(tab, ["No, new here"])
