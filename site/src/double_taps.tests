@@ -1,0 +1,49 @@
+// Any tap may put a reply under the finger. This double-taps every button on each kind of screen.
+import test_tabs { BrowserTab, css }
+import ./clerk { answer_cards, tap, with_no_papers }
+
+with test_tabs
+
+// The first child's next step is a card, and the second child's is a spoken question.
+fn two_unfinished_children(then: [Str]) -> BrowserTab {
+  tab = with_no_papers()
+  answer_cards(tab, [:own_home])
+  tap(tab, ["Close without answering", "Add a sibling"])
+  tap(tab, then)
+  tab
+}
+
+fn within_reach(tab: BrowserTab, selector: Str) -> Text {
+  if tab.count(css("dialog")) > 0 { "dialog {selector}" } else { selector }
+}
+
+test "the second half of a double tap is never an answer, whatever the first half hit" {
+  set_time_limit(5m)
+  way: List<Str> = each(
+    [],
+    ["Next family"],
+    ["Remove Child 2"],
+    ["Everyone Family plan"],
+    ["Child 1 In progress"],
+    ["Child 1 In progress", "Show the card"],
+    ["Child 1 In progress", "Starting Kindergarten", "Quiet questions Hidden"],
+  )
+  screen = two_unfinished_children(way)
+  buttons = within_reach(screen, "button")
+  var second_taps = 0
+  for label in screen.texts(css(buttons)) {
+    tab = two_unfinished_children(way)
+    tab.click(css(buttons, text: label))
+    reply = css(within_reach(tab, ".holding-back button:first-child"))
+    if tab.count(reply) == 1 {
+      before = tab.screen()
+      tab.click(reply)
+      expect (label, tab.screen()) == (label, before)
+      second_taps += 1
+    }
+
+    tab.close()
+  }
+
+  expect second_taps > 0
+}
