@@ -28,14 +28,16 @@ test "the second half of a double tap is never an answer, whatever the first hal
     ["Child 1 In progress", "Show the card"],
     ["Child 1 In progress", "Starting Kindergarten", "Quiet questions Hidden"],
   )
-  screen = two_unfinished_children(way)
-  buttons = within_reach(screen, "button")
+  untouched = two_unfinished_children(way)
+  buttons = within_reach(untouched, "button")
   var second_taps = 0
-  for label in screen.texts(css(buttons)) {
+  for label in untouched.texts(css(buttons)) {
     tab = two_unfinished_children(way)
     tab.click(css(buttons, text: label))
     reply = css(within_reach(tab, ".holding-back button:first-child"))
-    if tab.count(reply) == 1 {
+
+    // A tap on the tab that's already open changes nothing, so it uncovers nothing.
+    if tab.count(reply) == 1 and tab.screen() != untouched.screen() {
       before = tab.screen()
       tab.click(reply)
       expect (label, tab.screen()) == (label, before)

@@ -37,7 +37,8 @@ pub fn subject(scope: Scope) -> Text {
   if scope is :household { "the household" } else { @child_label }
 }
 
-action fade_in() {
+// Closing a dialog uncovers the buttons behind it, so a view calls this then too.
+pub action fade_in() {
   restart if running
 
   await sleep(fade_time)
@@ -58,12 +59,14 @@ pub fn answer_aloud(answer: Answer) {
   if take_tap() { @state.answer_aloud(answer) }
 }
 
-pub fn reopen(question: Question) { @state.reopen(question) }
+pub fn reopen(question: Question) {
+  fade_in()
+  @state.reopen(question)
+}
 
 pub fn erase(question: Question) {
   claim Tablet.erase(question: question) called
 
-  fade_in()
   @state.erase(question)
 }
 
@@ -85,14 +88,20 @@ pub fn answer_card(answer: Answer) {
   if take_tap() { @state.answer_card(answer) }
 }
 
-pub fn switch_language() { @state.switch_language() }
+pub fn switch_language() {
+  fade_in()
+  @state.switch_language()
+}
 
 pub fn put_card_away() {
   fade_in()
   @state.put_card_away()
 }
 
-pub fn turn_to(tab: Tab) { @state.turn_to(tab) }
+pub fn turn_to(tab: Tab) {
+  fade_in()
+  @state.turn_to(tab)
+}
 
 pub fn rename(name: Str) { @state.rename(name) }
 
@@ -100,10 +109,7 @@ pub fn add_sibling() {
   if take_tap() { @state.add_sibling() }
 }
 
-pub fn remove_child() {
-  fade_in()
-  @state.remove_child()
-}
+pub fn remove_child() { @state.remove_child() }
 
 pub fn next_family() {
   claim identical(@state, Tablet())

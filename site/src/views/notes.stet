@@ -27,6 +27,7 @@ view ChildsName() {
       accept: "Remove",
       is_destructive: true,
     )
+    visit.fade_in()
     if is_sure { visit.remove_child() }
   }
 
@@ -72,8 +73,13 @@ view Said(scope: Scope, if_empty: Str) {
 view HiddenAnswers() {
   var is_erasing = false
 
-  fn erase(question: Question) {
+  fn close() {
     @is_erasing = false
+    visit.fade_in()
+  }
+
+  fn erase(question: Question) {
+    close()
     visit.erase(question)
   }
 
@@ -82,7 +88,7 @@ view HiddenAnswers() {
     <Icon name={icons.eye_off}/>
   </button>
   if @is_erasing {
-    <dialog.Dialog aria-label="Erase a hidden answer" on.close={@is_erasing = false}>
+    <dialog.Dialog aria-label="Erase a hidden answer" on.close={close()}>
       <div class="stack">
         <h2>"Tapped the wrong thing?"</h2>
         <p>
@@ -94,7 +100,7 @@ view HiddenAnswers() {
             "Erase the answer about {visit.subject(question.scope)}"
           </button>
         }
-        <button class="primary" autofocus on.click={@is_erasing = false}>"Erase nothing"</button>
+        <button class="primary" autofocus on.click={close()}>"Erase nothing"</button>
       </div>
     </dialog.Dialog>
   }

@@ -72,6 +72,7 @@ fn leave_family() {
       decline: "Stay",
       is_destructive: true,
     )
+    visit.fade_in()
     if not is_sure { return }
   }
 
