@@ -78,3 +78,14 @@ test "no answer outlives a reload" {
   expect heading(tab) == "Has this child been at Linden School before?" and tab.address() == "/"
   expect tab.stored_keys(:local).is_empty() and tab.stored_keys(:session).is_empty()
 }
+
+test "the browser asks before a reload, but only while there's a family to lose" {
+  tab = new_kindergartner()
+  tab.reload()
+  expect tab.browser_messages() == ["Leave site?"]
+
+  cleared = open_tab("/", browser: "another tablet")
+  tap(cleared, ["Yes, returning", "Next family"])
+  cleared.reload()
+  expect cleared.browser_messages().is_empty()
+}
