@@ -1,3 +1,4 @@
+import router
 import widgets/dialog
 import widgets/tabs
 import ./rules/family { Family }
@@ -12,6 +13,13 @@ import ./visit
 
 // Nothing but a tap on an answer records one.
 claim never uses Family.record except [visit.answer_aloud, visit.answer_card]
+
+// Nothing is saved, so a stray Reload or Back would lose the family.
+task ask_before_losing_a_family {
+  run while visit.is_begun
+
+  await router.ask_before_leaving("Leave, and clear this family’s answers?")
+}
 
 view Page() {
   if visit.card is some(card) { <ParentsSide card={card}/> } else { <ClerksSide/> }
