@@ -19,3 +19,9 @@ test "the way indoors leads to the door, and to no desk" {
   expect tab.count(css(".sign.chosen")) == 0 and tab.count(css(".door.open")) == 1
   expect tab.attribute(css(".way"), "d") == "M160 264V88"
 }
+
+test "a plan with no stops yet still has a whole description of its map" {
+  tab = new_kindergartner()
+  tap(tab, ["Add a sibling", "Everyone Family plan"])
+  expect tab.attribute(css(".lawn svg"), "aria-label") == "The school yard, with no stops yet"
+}
