@@ -25,3 +25,23 @@ test "a plan with no stops yet still has a whole description of its map" {
   tap(tab, ["Add a sibling", "Everyone Family plan"])
   expect tab.attribute(css(".lawn svg"), "aria-label") == "The school yard, with no stops yet"
 }
+
+test "the plan's map speaks of a way only when it draws one, and names just those stops" {
+  ways: List<List<Str>> = [
+    [],
+    ["Yes, returning"],
+    ["No, new here", "Pre-K", "Yes, it’s here"],
+    ["Don’t know", "Pre-K", "Yes, it’s here"],
+  ]
+  tab = new_kindergartner()
+  tap(tab, ["Yes, it’s here", "Add a sibling"] + ways[each(0..4)])
+  tap(tab, ["Add a sibling"] + ways[each(0..4)] + ["Everyone Family plan"])
+
+  description = tab.attribute(css(".lawn svg"), "aria-label") else panic("the map has a label")
+  expect description.contains("The way") == (tab.count(css(".way")) > 0)
+  stops = tab.texts(css(".stop h2")).join(" ")
+  expect description.contains("front door") == stops.contains("Indoors")
+  for desk in 1..=4 {
+    expect description.contains("desk {desk}") == stops.contains("Desk {desk}")
+  }
+}
