@@ -25,11 +25,14 @@ fn name_of(place: Place) -> Text {
   if place is :desk(desk) { "desk {desk.number}" } else { "the front door" }
 }
 
-pub view Yard(places: [Place], ...div) {
-  description = "The way from the gate to {places.map(name_of).join(" and ")}"
+fn description(places: [Place]) -> Text {
+  if places.is_empty() { return "The school yard, with no stops yet" }
+  "The way from the gate to {places.map(name_of).join(" and ")}"
+}
 
+pub view Yard(places: [Place], ...div) {
   <div class="lawn" ...>
-    <svg viewBox="0 0 320 292" role="img" aria-label={description}>
+    <svg viewBox="0 0 320 292" role="img" aria-label={description(places)}>
       <path class="paving" d={way_to(:indoors)}/>
       for desk in Desk.all { <path class="paving" d={way_to(:desk(desk))}/> }
       <School is_open={places.has(:indoors)}/>
