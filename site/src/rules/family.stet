@@ -35,6 +35,10 @@ spec fn reaches(question: Question, child: Int, other: Int) -> Bool {
 pub fn Family.record(edit self, child: Int, answer: Answer) {
   require 0 <= child < @children.size
   claim @children.size == old @children.size
+  claim every other, was in old @children {
+    @children[other].name == was.name and @children[other].number == was.number
+  }
+
   claim every other in 0..@children.size {
     every question: Question {
       if question == answer.question() and reaches(question, child, other) {
@@ -54,6 +58,10 @@ pub fn Family.record(edit self, child: Int, answer: Answer) {
 pub fn Family.erase(edit self, child: Int, erased: Question) {
   require 0 <= child < @children.size
   claim @children.size == old @children.size
+  claim every other, was in old @children {
+    @children[other].name == was.name and @children[other].number == was.number
+  }
+
   claim every other in 0..@children.size {
     every question: Question {
       if question == erased and reaches(question, child, other) {

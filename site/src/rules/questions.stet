@@ -15,6 +15,13 @@ pub table Question | scope: Scope | is_delicate: Bool | prompt: Str {
   custody          | :child       | true              | "Who has custody of this child?"
 }
 
+// The other claims take these two columns on trust, so a slip in the table would leave them true.
+claim every question: Question { question.is_delicate == (question is :housing | :custody) }
+
+claim every question: Question {
+  (question.scope is :household) == (question is :area | :employer | :bill | :housing)
+}
+
 pub table topic(question: Question) -> Str {
   :enrolled            => "At Linden before"
   :area                => "Coming from"

@@ -80,6 +80,12 @@ pub fn Tablet.shown(self) -> Shown {
   claim if result.step is :ask_aloud(question) { not question.is_delicate }
   claim result.card == @card and result.children == standings(@family)
 
+  // The leaves follow the spoken answers, and none shrinks while its route could be the child's.
+  claim result.routes == remaining(result.spoken)
+  claim every route: Route {
+    if route.is_open(@family.answers_for(@current)) { result.routes.has(route) }
+  }
+
   child = @family.children[@current]
   answers = @family.answers_for(@current)
   Shown {
@@ -128,6 +134,7 @@ spec fn is_recorded(before: Tablet, after: Tablet, asked: Question, answer: Answ
 
 pub fn Tablet.answer_aloud(edit self, answer: Answer) {
   claim is_recorded(old self, self, answer.question(), answer)
+  claim @reopened is none
 
   @back_to_the_key()
   @family.record(@current, answer)
