@@ -12,6 +12,8 @@ pub fn tap(tab: BrowserTab, labels: [Str]) {
 
 pub fn heading(tab: BrowserTab) -> Text { tab.texts(css("main h1")).join(" | ") }
 
+pub fn directions(tab: BrowserTab) -> Text { "{heading(tab)}: {tab.texts(css(".form")).join("")}" }
+
 // Stops at the first of the two questions about papers.
 pub fn new_kindergartner() -> BrowserTab {
   tab = open_tab("/")

@@ -1,13 +1,11 @@
 import test_tabs { BrowserTab, css, open_tab }
 import ../clerk {
-  address_line, answer_cards, child_line, heading, new_kindergartner, papers_shown, tap,
+  address_line, answer_cards, child_line, directions, heading, new_kindergartner, papers_shown, tap,
   with_no_papers,
 }
 import ../rules/questions { Choice }
 
 with test_tabs
-
-fn directions(tab: BrowserTab) -> Text { "{heading(tab)}: {tab.texts(css(".form")).join("")}" }
 
 fn directions_with_papers(labels: [Str]) -> Text {
   tab = open_tab("/")

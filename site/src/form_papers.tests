@@ -1,0 +1,57 @@
+// The letters and the badge that belong to one form each, on the result and in the family's plan.
+import test_tabs { BrowserTab, css, open_tab }
+import ./clerk { answer_cards, directions, papers_shown, tap }
+import ./rules/questions { Choice }
+
+with test_tabs
+
+fn new_child(said: [Str], cards: [Choice]) -> BrowserTab {
+  tab = open_tab("/")
+  tap(tab, ["No, new here"])
+  tap(tab, said)
+  answer_cards(tab, cards)
+  tab
+}
+
+test "an out-of-town family needs its district's letter for a permit, but not from a shelter" {
+  said: List<Str> = ["Outside Millbrook", "No", "Not with me", "Yes, it’s here"]
+  four: List<Text> = [
+    "Your photo ID",
+    "Vaccination record",
+    "Any mail with your name on it",
+    "Birth certificate",
+  ]
+  sheltered = new_child(said, [:temporary_home])
+  expect directions(sheltered) == "Desk 2, under the linden tree: Form E-22"
+  expect papers_shown(sheltered) == four
+  housed = new_child(said, [:own_home])
+  expect directions(housed) == "Desk 4, on the ball court: Form E-43"
+  expect papers_shown(housed) == four + ["Letter from your own district"]
+}
+
+test "a foster child from another zone needs no letter from the zoned school" {
+  tab = new_child(["Elsewhere in Millbrook", "Yes, it’s here", "Not with me"], [:foster_carer])
+  expect directions(tab) == "Desk 1, by the flagpole: Form E-12"
+  expect papers_shown(tab) == [
+    "Your photo ID",
+    "Vaccination record",
+    "Lease or utility bill",
+    "Any official paper that names the child",
+  ]
+}
+
+test "in a staff family, only the child on the staff form needs the badge" {
+  usual = "Your photo ID · Vaccination record · Lease or utility bill"
+  wards = "{usual} · Any official paper that names the child"
+  siblings = "{usual} · Birth certificate · District staff badge"
+
+  tab = new_child(["Outside Millbrook", "Yes", "Yes, it’s here", "Not with me"], [:guardian])
+  expect directions(tab) == "Desk 3, beside the sandbox: Form E-32"
+  expect papers_shown(tab).join(" · ") == wards
+  tap(tab, ["Add a sibling", "No, new here", "Yes, it’s here"])
+  expect directions(tab) == "Desk 4, on the ball court: Form E-42"
+  expect papers_shown(tab).join(" · ") == siblings
+  tap(tab, ["Everyone Family plan"])
+  expect tab.texts(css(".stop h3, .stop p"))
+    == ["Child 1: form E-32", wards, "Child 2: form E-42", siblings]
+}
