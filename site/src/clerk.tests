@@ -36,6 +36,16 @@ pub fn answer_cards(tab: BrowserTab, choices: [Choice]) {
 
 pub fn papers_shown(tab: BrowserTab) -> List<Text> { tab.texts(css(".papers li")) }
 
+// The paper that belongs to the form on this result, if one does.
+pub fn forms_own_paper(tab: BrowserTab) -> Text? {
+  match tab.texts(css(".form strong")) {
+    ["E-41"] => "Letter from your zoned school"
+    ["E-42"] => "District staff badge"
+    ["E-43"] => "Letter from your own district"
+    else => none
+  }
+}
+
 // What a parent who held back about a paper should read.
 pub const address_line = "Lease or bill, or else any mail with your name on it"
 pub const child_line = "Birth certificate, or else any official paper that names the child"

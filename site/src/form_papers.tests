@@ -1,6 +1,6 @@
 // The letters and the badge that belong to one form each, on the result and in the family's plan.
 import test_tabs { BrowserTab, css, open_tab }
-import ./clerk { answer_cards, directions, papers_shown, tap }
+import ./clerk { answer_cards, directions, forms_own_paper, papers_shown, tap }
 import ./rules/questions { Choice }
 
 with test_tabs
@@ -54,4 +54,31 @@ test "in a staff family, only the child on the staff form needs the badge" {
   tap(tab, ["Everyone Family plan"])
   expect tab.texts(css(".stop h3, .stop p"))
     == ["Child 1: form E-32", wards, "Child 2: form E-42", siblings]
+}
+
+// The claims stop short of the views, so this reads both lists back.
+test "wherever the cards lead, the result and the plan have that form's paper and no other's" {
+  set_time_limit(120s)
+  ways: List<List<Str>> = [
+    ["Elsewhere in Millbrook"],
+    ["Outside Millbrook", "Yes"],
+    ["Outside Millbrook", "No"],
+  ]
+  cards: List<Choice> = each(
+    [:temporary_home],
+    [:own_home, :parent],
+    [:own_home, :guardian],
+    [:own_home, :foster_carer],
+  )
+  tab = new_child(ways[each(0..3)] + ["Not with me", "Not with me"], cards)
+  var expected: List<Text> = [
+    "Your photo ID",
+    "Vaccination record",
+    "Any mail with your name on it",
+    "Any official paper that names the child",
+  ]
+  if forms_own_paper(tab) is some(paper) { expected.push(paper) }
+  expect papers_shown(tab) == expected
+  tap(tab, ["Add a sibling", "Everyone Family plan"])
+  expect tab.texts(css(".stop p")) == [expected.join(" · ")]
 }

@@ -34,6 +34,22 @@ pub fn papers_for(answers: Answers) -> List<Paper> {
   Paper.all.filter(paper => paper.is_needed(answers))
 }
 
+// The district's three papers that belong to one form each.
+spec fn form_of(paper: Paper) -> Str? {
+  match paper {
+    :zone_letter => "E-41"
+    :staff_badge => "E-42"
+    :release_letter => "E-43"
+    else => none
+  }
+}
+
+// Nobody leaves the line to fetch another form's paper, or waits at a desk without their own.
+pub proof fn a_forms_paper_goes_with_it_alone(answers: Answers, route: Route, paper: Paper) {
+  require next_step(answers) == :go_to_desk(route)
+  claim if form_of(paper) is some(form) { papers_for(answers).has(paper) == (route.form == form) }
+}
+
 spec fn shows_the_address(paper: Paper) -> Bool { paper is :bill | :any_mail | :bill_or_mail }
 
 spec fn names_the_child(paper: Paper) -> Bool {
