@@ -1,7 +1,7 @@
 // No screen spells out a card's answer. Each test plays one visit again for every way of answering
 // its cards, and compares what an onlooker gets after each tap.
 import test_tabs { BrowserTab, css, open_tab }
-import ./clerk { answer_cards, tap, with_no_papers }
+import ./clerk { answer_cards, forms_own_paper, tap, with_no_papers }
 import ./onlooker { delicate_words_in, transcript }
 import ./rules/questions { Question }
 import ./rules/routes { Desk, Route }
@@ -12,7 +12,13 @@ fn replies_to(question: Question) -> List<Text> {
   question.choices().map(choice => "{choice.label}") + ["Don’t know", "Rather not say"]
 }
 
-fn without_directions(take text: Text) -> Text {
+// A form's own paper is part of the directions, but only on the result that gives that form.
+fn without_directions(tab: BrowserTab) -> Text {
+  var text = transcript(tab)
+  if forms_own_paper(tab) is some(paper) {
+    text = text.replace("{paper}\n", "").replace("{paper} ", "")
+  }
+
   for route in Route.all { text = text.replace(route.form, "FORM") }
   for desk in Desk.all {
     text = text.replace(desk.place, "PLACE").replace("esk {desk.number}", "esk N")
@@ -40,7 +46,7 @@ fn sent_to(tab: BrowserTab, place: Str) -> Text {
 type Onlooker { seen: Map<Text, Text> = Map(), compared: List<Text> = [] }
 
 fn Onlooker.look(edit self, tab: BrowserTab, moment: Str) {
-  now = without_directions(transcript(tab))
+  now = without_directions(tab)
   expect delicate_words_in(now) == []
   if @seen.has(moment) { @compared.push(moment) }
   expect @seen.get_or_insert(moment, now) == now

@@ -1,17 +1,17 @@
 // A family seen as a whole: how far each child has got, and the stops that they'll make together.
 import ./admissions_key { Step, next_step }
+import ./answers { Answers }
 import ./family { Family }
-import ./papers { Paper, papers_for }
 import ./routes { Desk }
 
-pub data Standing { key number: Int, label: Text, step: Step, papers: List<Paper> }
+pub data Standing { key number: Int, label: Text, step: Step, spoken: Answers }
 
 pub fn standings(family: Family) -> List<Standing> {
   claim result.size == family.children.size
   claim every position, child in result {
     child.label == family.children[position].label()
       and child.step == next_step(family.answers_for(position))
-      and child.papers == papers_for(family.answers_for(position))
+      and child.spoken == family.answers_for(position).spoken()
   }
 
   List.filled_by(family.children.size, position => standing(family, position))
@@ -24,7 +24,7 @@ fn standing(family: Family, position: Int) -> Standing {
     number: child.number,
     label: child.label(),
     step: next_step(answers),
-    papers: papers_for(answers),
+    spoken: answers.spoken(),
   }
 }
 

@@ -4,7 +4,6 @@ import ./admissions_key { Step, next_step }
 import ./answers { Answer, Answers, same_answers }
 import ./family { Family, differ_only_in_taps }
 import ./languages { Language }
-import ./papers { cards_never_change_the_papers }
 import ./plan { Standing, standings }
 import ./questions { Choice, Question }
 import ./routes { Route, remaining }
@@ -272,5 +271,5 @@ pub proof fn a_cards_answer_shows_only_in_the_steps(one: Tablet, other: Tablet, 
   same_answers(my_answers.spoken(), their_answers.spoken())
   prove mine.spoken == theirs.spoken
   prove mine.routes == theirs.routes
-  cards_never_change_the_papers(one.family.answers_for(child), other.family.answers_for(child))
+  same_answers(one.family.answers_for(child).spoken(), other.family.answers_for(child).spoken())
 }

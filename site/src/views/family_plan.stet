@@ -1,4 +1,5 @@
 // Every child's result on one screen, so that the family waits at each desk only once.
+import ../rules/papers { papers_for }
 import ../rules/plan { Place, Standing, stops }
 import ../visit
 import ./yard { Yard }
@@ -47,7 +48,7 @@ view Stop(place: Place) {
 view Errand(child: Standing) {
   if child.step is :go_to_desk(route) {
     <h3>"{child.label}: form {route.form}"</h3>
-    <p class="muted">{child.papers.map(paper => paper.label).join(" · ")}</p>
+    <p class="muted">{papers_for(child.spoken, route).map(paper => paper.label).join(" · ")}</p>
   } else {
     <h3>"{child.label}: a private conversation"</h3>
   }

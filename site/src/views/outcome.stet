@@ -18,7 +18,7 @@ pub view GoToDesk(route: Route) {
       <p class="form">"Form " <strong>{route.form}</strong></p>
     </header>
     <div class="details">
-      <PaperList papers={papers_for(visit.spoken)}/>
+      <PaperList papers={papers_for(visit.spoken, route)}/>
     </div>
     <Yard class="map" places={[:desk(route.desk)]}/>
   </section>
