@@ -12,9 +12,10 @@ test "one question shows at a time, until there's a desk" {
 
 test "a double tap doesn't answer the next question too" {
   tab = open_tab("/")
+  tap(tab, ["No, new here"])
   tab.click("Don’t know")
   tab.click("Don’t know")
-  expect heading(tab) == "Which part of town are you coming from?"
+  expect heading(tab) == "Does anyone at home work for the school district?"
 }
 
 test "a double tap on Stay doesn't answer the question behind the dialog" {

@@ -69,8 +69,10 @@ test "each child's notes agree with a paper notebook" (moves: Moves) {
   set_time_limit(5m)
   tab = open_tab("/")
   var notebook = Notebook { sheets: [Sheet { label: "Child 1" }] }
-  two_children: List<Move> = [:reply(1), :add_sibling, :reply(2)]
-  for move in two_children + moves {
+
+  // The second child goes indoors at once, and the other two have questions left.
+  three_children: List<Move> = [:reply(1), :add_sibling, :reply(2), :add_sibling, :reply(1)]
+  for move in three_children + moves {
     notebook.follow(tab, move)
     notebook.expect_on_screen(tab)
   }

@@ -17,10 +17,18 @@ pub fn next_step(answers: Answers) -> Step {
 
   // A sibling may start with a card's answer from the household. If that saved a spoken question,
   // the line would hear the difference, so it's left out here.
-  if next_spoken(answers.spoken()) is some(question) { return :ask_aloud(question) }
+  spoken = answers.spoken()
+  if is_indoors_certain(spoken) { return :go_indoors }
+  if next_spoken(spoken) is some(question) { return :ask_aloud(question) }
   if remaining(answers) is [route] { return :go_to_desk(route) }
   if next_card(answers) is some(question) { return :show_card(question) }
   :go_indoors
+}
+
+// A child who may or may not be returning always has two routes. The search would find that too,
+// but only after trying every answer to all the other questions.
+fn is_indoors_certain(spoken: Answers) -> Bool {
+  spoken.hold_back(:enrolled) or not can_settle(spoken, unasked_questions(spoken))
 }
 
 fn next_spoken(answers: Answers) -> Question? {
@@ -32,6 +40,10 @@ fn next_card(answers: Answers) -> Question? {
   cards = unasked_cards(answers)
   if not can_settle(answers, cards) { return none }
   cards.first_where(question => can_narrow(answers, question))
+}
+
+fn unasked_questions(answers: Answers) -> List<Question> {
+  Question.all.filter(question => not answers.has(question))
 }
 
 fn unasked_cards(answers: Answers) -> List<Question> {

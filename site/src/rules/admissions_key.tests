@@ -78,3 +78,19 @@ test "nobody goes indoors while more questions could settle the route" (given: L
   while next_step(answers) is :ask_aloud(question) { answers = answers.plus(:dont_know(question)) }
   if next_step(answers) is :go_indoors { expect not any_answers_would_settle(answers) }
 }
+
+test "the spoken questions stop just when no answers could lead to a desk" (given: List<Answer>) {
+  answers = answers_of([Answer.chose(:new_here)] + given)
+  if not any_answers_would_settle(answers.spoken()) {
+    expect next_step(answers) == :go_indoors
+  } else {
+    expect next_step(answers.spoken()) != :go_indoors
+  }
+}
+
+test "with the part of town unknown, a paper that's missing keeps the questions going" {
+  unsure = choosing([:new_here, :has_bill, :has_certificate]).plus(:dont_know(:area))
+  expect next_step(unsure) == :go_indoors
+  expect next_step(unsure.plus(:rather_not_say(each(:bill, :certificate)))) == :go_indoors
+  expect next_step(unsure.plus(:chose(each(:no_bill, :no_certificate)))) == :ask_aloud(:employer)
+}

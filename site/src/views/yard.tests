@@ -31,7 +31,7 @@ test "the plan's map speaks of a way only when it draws one, and names just thos
     [],
     ["Yes, returning"],
     ["No, new here", "Pre-K", "Yes, it’s here"],
-    ["Don’t know", "Pre-K", "Yes, it’s here"],
+    ["Don’t know"],
   ]
   tab = new_kindergartner()
   tap(tab, ["Yes, it’s here", "Add a sibling"] + ways[each(0..4)])
