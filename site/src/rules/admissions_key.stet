@@ -18,6 +18,7 @@ pub fn next_step(answers: Answers) -> Step {
   // A sibling may start with a card's answer from the household. If that saved a spoken question,
   // the line would hear the difference, so it's left out here.
   spoken = answers.spoken()
+  proof several_remain_once_certain(spoken, answers)
   if is_indoors_certain(spoken) { return :go_indoors }
   if next_spoken(spoken) is some(question) { return :ask_aloud(question) }
   if remaining(answers) is [route] { return :go_to_desk(route) }
@@ -146,6 +147,11 @@ pub proof fn indoors_is_the_last_resort(answers: Answers, fuller: Answers) {
   require next_step(answers) is :go_indoors and adds_to(fuller, answers)
   claim remaining(fuller).size >= 2
 
+  if is_indoors_certain(answers.spoken()) {
+    several_remain_once_certain(answers.spoken(), fuller)
+    return
+  }
+
   // The skipped spoken questions make no difference, so the cards alone narrow at least as far.
   spec tapped = with_card(with_card(answers, fuller, :own_home), fuller, :parent)
   what_has_been_asked(answers.spoken())
@@ -157,15 +163,43 @@ pub proof fn indoors_is_the_last_resort(answers: Answers, fuller: Answers) {
   }
 }
 
+// Nothing more is asked, aloud or on a card, once no answers could take the spoken ones to a desk.
+pub proof fn no_question_once_indoors_is_certain(answers: Answers) {
+  require next_step(answers) is not :go_indoors
+  claim any fuller: Answers {
+    adds_to(fuller, answers.spoken()) and remaining(fuller).size == 1
+  }
+
+  can_settle_invents_nothing(answers.spoken(), unasked_questions(answers.spoken()))
+}
+
+// Until then no spoken question is skipped, whatever was tapped on a card.
+pub proof fn the_questions_go_on_until_then(answers: Answers, fuller: Answers) {
+  require adds_to(fuller, answers.spoken()) and remaining(fuller).size == 1
+  claim if next_spoken(answers.spoken()) is some(question) {
+    next_step(answers) == :ask_aloud(question)
+  }
+
+  several_remain_once_certain(answers.spoken(), fuller)
+}
+
+proof fn several_remain_once_certain(spoken: Answers, fuller: Answers) {
+  require adds_to(fuller, spoken)
+  claim if is_indoors_certain(spoken) { remaining(fuller).size >= 2 }
+
+  fewer_remain(fuller, fuller)
+  can_settle_misses_nothing(spoken, unasked_questions(spoken), fuller)
+}
+
 pub proof fn only_holding_back_leads_indoors(answers: Answers) {
   require next_step(answers) is :go_indoors
   claim any question: Question {
     answers.get(question) is some(:dont_know(_) | :rather_not_say(_))
   }
 
-  spec tapped = with_card(with_card(answers, answers, :own_home), answers, :parent)
-  what_has_been_asked(answers.spoken())
-  indoors_is_the_last_resort(answers, tapped)
+  // If nothing was held back, any definite answers to the rest would leave a single route.
+  spec complete = with_definite_answers(answers, Question.all)
+  indoors_is_the_last_resort(answers, complete)
 }
 
 // A family that would go indoors whatever it tapped is shown no card.
@@ -195,6 +229,19 @@ spec fn with_card(answers: Answers, fuller: Answers, fallback: Choice) -> Answer
   answers.plus(:chose(choice))
 }
 
+spec fn with_definite_answers(answers: Answers, questions: [Question]) -> Answers {
+  claim adds_to(result, answers)
+  claim every question: Question {
+    if questions.has(question) and not answers.has(question) {
+      result.get(question) is some(:chose(_))
+    }
+  }
+
+  first = questions.first() else return answers
+  rest = with_definite_answers(answers, questions[1..])
+  if answers.has(first) { rest } else { rest.plus(:chose(first.choices()[0])) }
+}
+
 proof fn useless_alone_is_useless_together(answers: Answers, tapped: Answers) {
   require not can_narrow(answers, :housing) and not can_narrow(answers, :custody)
   require adds_to(tapped, answers)
@@ -212,19 +259,24 @@ proof fn useless_alone_is_useless_together(answers: Answers, tapped: Answers) {
 
 proof fn can_settle_misses_nothing(answers: Answers, questions: [Question], fuller: Answers) {
   require every question: Question {
-    if questions.has(question) {
-      fuller.get(question) is some(:chose(_))
-    } else {
-      fuller.get(question) == answers.get(question)
-    }
+    questions.has(question) or fuller.get(question) == answers.get(question)
   }
 
   decreases questions.size
   claim if remaining(fuller).size == 1 { can_settle(answers, questions) }
 
   unfold can_settle
-  if questions.first() is some(question) and fuller.get(question) is some(answer) {
-    can_settle_misses_nothing(answers.plus(answer), questions[1..], fuller)
+  if questions.first() is some(question) {
+    // The search only tries definite answers, but any of those narrows as far as giving none.
+    spec choice = if fuller.get(question) is some(:chose(chosen)) {
+      chosen
+    } else {
+      question.choices()[0]
+    }
+
+    spec definite = fuller.plus(:chose(choice))
+    fewer_remain(definite, fuller)
+    can_settle_misses_nothing(answers.plus(:chose(choice)), questions[1..], definite)
   }
 }
 

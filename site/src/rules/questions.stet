@@ -71,6 +71,7 @@ pub table Choice  | question: Question | label: Str {
 
 pub fn Question.choices(self) -> List<Choice> {
   claim every choice: Choice { result.has(choice) == (choice.question == self) }
+  claim result.size >= 1
 
   Choice.all.filter(choice => choice.question == self)
 }
