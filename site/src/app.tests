@@ -1,4 +1,4 @@
-import test_tabs { css, open_tab, wait }
+import test_tabs { BrowserTab, css, open_tab, wait }
 import ./clerk { answer_cards, heading, new_kindergartner, tap }
 
 with test_tabs
@@ -46,6 +46,42 @@ test "the longest result fits a tablet, with the routes beneath it" {
   answer_cards(tab, [:own_home, :parent])
   (result, branch) = (tab.bounding_box(css("main")), tab.bounding_box(css(".branch")))
   expect result.y + result.height <= branch.y and branch.y + branch.height <= F64(height)
+}
+
+test "the fullest notes fit an upright tablet, under each kind of screen" {
+  set_time_limit(120s)
+  tab = open_tab("/")
+  tab.resize(768, 1024)
+
+  // The correction leaves an answer to every spoken question.
+  tap(tab, ["No, new here", "Outside Millbrook", "Rather not say", "Coming from Outside Millbrook"])
+  tap(tab, ["The Linden zone", "Grades 1 to 5", "At school, in another language"])
+  tap(tab, ["Don’t know", "Don’t know"])
+  for _ in 0..3 {
+    tap(tab, ["Add a sibling", "Yes, returning"])
+    tab.type("Child’s first name", "W".repeat(24))
+  }
+
+  tap(tab, ["Child 1 In progress"])
+  tab.type("Child’s first name", "W".repeat(24))
+  expect_notes_to_fit(tab)
+  answer_cards(tab, [:own_home, :parent])
+  expect tab.count(css(".note")) == 8
+  expect_notes_to_fit(tab)
+  for note in tab.texts(css("section > .note")) {
+    tap(tab, [note])
+    expect_notes_to_fit(tab)
+  }
+}
+
+fn expect_notes_to_fit(tab: BrowserTab) {
+  page = tab.bounding_box(css(".tablet"))
+  expect page.height <= 1024.0 and not tab.overflows_horizontally(css("html"))
+  boxes = tab.bounding_boxes(css(".notes .name, .notes .note"))
+  for position, box in boxes {
+    expect box.y + box.height <= 1024.0
+    expect not boxes[..position].any(other => other.overlaps(box))
+  }
 }
 
 test "a large family with a long name fits a phone's width" {

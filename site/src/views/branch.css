@@ -73,7 +73,7 @@ span {
 }
 
 @media (max-width: 940px) {
-  ul { --leaf: 4.4rem; display: grid; grid-template-columns: repeat(6, 1fr); row-gap: 0.7rem }
+  ul { --leaf: 3.2rem; display: grid; grid-template-columns: repeat(6, 1fr); row-gap: 0.7rem }
 }
 
 @media (max-width: 560px) {

@@ -33,3 +33,13 @@ section p { margin: 0.2rem 0 0.6rem; font-size: 0.88rem; line-height: 1.35 }
 .sealed { background: var(--wash) }
 
 .stack button { width: 100%; height: auto; white-space: normal; overflow-wrap: anywhere }
+
+/* On an upright tablet the notes are below the leaves, with room for only three rows. */
+@media (min-width: 561px) and (max-width: 940px) {
+  aside { grid-template-columns: repeat(3, minmax(0, 1fr)); column-gap: 1rem }
+  .own { grid-area: 1 / 1 / 2 / 3; grid-template-columns: subgrid }
+  .own > :nth-child(2) { grid-column-start: 1 }
+  .own > p { grid-column-end: 3 }
+  .sealed { grid-area: 1 / 2 }
+  .household { grid-area: 1 / 3 }
+}
