@@ -53,7 +53,7 @@ pub proof fn a_forms_paper_goes_with_it_alone(answers: Answers, route: Route, pa
   }
 }
 
-spec fn shows_the_address(paper: Paper) -> Bool { paper is :bill | :any_mail | :bill_or_mail }
+pub spec fn shows_the_address(paper: Paper) -> Bool { paper is :bill | :any_mail | :bill_or_mail }
 
 spec fn names_the_child(paper: Paper) -> Bool {
   paper is :certificate | :any_record | :certificate_or_record
