@@ -4,6 +4,7 @@ import widgets/tabs
 import ./rules/family { Family }
 import ./views/branch { Branch }
 import ./views/card { ParentsSide, TurnTheTablet }
+import ./views/family_pass { FamilyPass }
 import ./views/family_plan { FamilyPlan }
 import ./views/notes { Notes }
 import ./views/outcome { GoIndoors, GoToDesk }
@@ -22,7 +23,13 @@ task ask_before_losing_a_family {
 }
 
 view Page() {
-  if visit.card is some(card) { <ParentsSide card={card}/> } else { <ClerksSide/> }
+  if visit.card is some(card) {
+    <ParentsSide card={card}/>
+  } else if visit.shows_pass {
+    <FamilyPass/>
+  } else {
+    <ClerksSide/>
+  }
 }
 
 view ClerksSide() {

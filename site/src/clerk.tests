@@ -53,3 +53,21 @@ pub const child_line = "Birth certificate, or else any official paper that names
 pub fn own_notes(tab: BrowserTab) -> List<Text> { tab.texts(css(".own .note")) }
 
 pub fn household_notes(tab: BrowserTab) -> List<Text> { tab.texts(css(".household .note")) }
+
+pub fn pass_stops(tab: BrowserTab) -> List<Text> { tab.texts(css(".stops h3, .stops p")) }
+
+pub fn pass_checklist(tab: BrowserTab) -> List<Text> {
+  tab.texts(css(".checklist :is(h3, li, p)"))
+}
+
+// Ana goes to Desk 3, Ben to Desk 2 and Cy to Desk 1.
+pub fn ana_ben_and_cy() -> BrowserTab {
+  tab = new_kindergartner()
+  tab.type("Child’s first name", "Ana")
+  tap(tab, ["Yes, it’s here", "Yes, it’s here", "Add a sibling"])
+  tab.type("Child’s first name", "Ben")
+  tap(tab, ["No, new here", "Grades 1 to 5", "At school, in English", "Yes, it’s here"])
+  tap(tab, ["Add a sibling", "Yes, returning"])
+  tab.type("Child’s first name", "Cy")
+  tab
+}

@@ -17,6 +17,7 @@ pub spec fn some_tablet() -> Tablet { Tablet() }
 
 pub live selected_tab = @shown.tab
 pub live shows_everyone = @shown.tab is :everyone
+pub live shows_pass = @shown.shows_pass
 pub live card = @shown.card
 pub live language = @shown.language
 pub live reopened = @shown.reopened
@@ -96,6 +97,16 @@ pub fn switch_language() {
 pub fn put_card_away() {
   fade_in()
   @state.put_card_away()
+}
+
+pub fn open_pass() {
+  fade_in()
+  @state.open_pass()
+}
+
+pub fn close_pass() {
+  fade_in()
+  @state.close_pass()
 }
 
 pub fn turn_to(tab: Tab) {

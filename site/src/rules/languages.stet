@@ -1,6 +1,10 @@
-// A parent can't ask what a card means without being overheard, so cards come in two languages.
+// What a parent reads for themselves comes in two languages: the cards, which they can't ask about
+// without being overheard, and the pass that they take away.
 import ./answers { Answer }
+import ./papers { Paper }
+import ./plan { Place, Standing }
 import ./questions { Question }
+import ./routes { Desk }
 
 pub table Language | code: Str | own_name: Str {
   english          | "en"      | "English"
@@ -20,6 +24,16 @@ pub table Phrase | english: Str                         | spanish: Str {
   close          | "Close without answering"            | "Cerrar sin responder"
   thanks         | "Thank you. Your answer is hidden."  | "Gracias. Su respuesta está oculta."
   go_on          | "Continue"                           | "Continuar"
+  pass           | "Family pass"                        | "Pase familiar"
+  school         | "Linden School"                      | "Escuela Linden"
+  stops          | "Where to go"                        | "Adónde ir"
+  form           | "form"                               | "formulario"
+  conversation   | "a private conversation"             | "una conversación privada"
+  checklist      | "Have ready"                         | "Tenga a mano"
+  whole_household | "Household"                         | "Hogar"
+  any_papers     | "Bring whatever papers you have"     | "Traiga los documentos que tenga"
+  print          | "Print"                              | "Imprimir"
+  close_pass     | "Close"                              | "Cerrar"
 }
 
 pub fn Language.say(self, phrase: Phrase) -> Text {
@@ -41,6 +55,43 @@ pub table label_in(language: Language, answer: Answer) -> Text {
   :spanish | :dont_know(_)           => "No sé"
   :spanish | :rather_not_say(_)      => "Prefiero no decirlo"
   _        | _                       => answer.label()
+}
+
+pub fn child_in(language: Language, child: Standing) -> Text {
+  if language is :spanish and not child.is_named { "Menor {child.number}" } else { child.label }
+}
+
+pub table place_in(language: Language, place: Place) -> Text {
+  :english | :indoors => "Indoors, in the Welcome Room"
+  :english | :desk(desk) => "Desk {desk.number}, {desk.place}"
+  :spanish | :indoors => "Adentro, en la Sala de Bienvenida"
+  :spanish | :desk(desk) => "Mesa {desk.number}, {spanish_place(desk)}"
+}
+
+table spanish_place(desk: Desk) -> Str {
+  :flagpole => "junto al asta de la bandera"
+  :tree => "bajo el tilo"
+  :sandbox => "junto al arenero"
+  :court => "en la cancha"
+}
+
+pub table paper_in(language: Language, paper: Paper) -> Text {
+  :english | _ => paper.label
+  :spanish | :photo_id => "Su identificación con foto"
+  :spanish | :contacts => "Dos contactos de emergencia"
+  :spanish | :vaccinations => "Registro de vacunas"
+  :spanish | :bill => "Contrato de alquiler o factura de servicios"
+  :spanish | :any_mail => "Cualquier correspondencia a su nombre"
+  :spanish | :bill_or_mail => "Contrato de alquiler o factura, o bien cualquier correspondencia a su nombre"
+  :spanish | :certificate => "Acta de nacimiento"
+  :spanish | :any_record => "Cualquier documento oficial con el nombre del menor"
+  :spanish | :certificate_or_record => "Acta de nacimiento, o bien cualquier documento oficial con el nombre del menor"
+  :spanish | :report_card => "Última boleta de calificaciones"
+  :spanish | :school_records => "Expediente escolar, en cualquier idioma"
+  :spanish | :work_sample => "Una muestra de escritura del menor"
+  :spanish | :zone_letter => "Carta de la escuela de su zona"
+  :spanish | :staff_badge => "Credencial de empleado del distrito"
+  :spanish | :release_letter => "Carta de su propio distrito"
 }
 
 test "every card is translated in full" {

@@ -4,7 +4,7 @@ import ./answers { Answers }
 import ./family { Family }
 import ./routes { Desk }
 
-pub data Standing { key number: Int, label: Text, step: Step, spoken: Answers }
+pub data Standing { key number: Int, label: Text, is_named: Bool, step: Step, spoken: Answers }
 
 pub fn standings(family: Family) -> List<Standing> {
   claim result.size == family.children.size
@@ -23,6 +23,7 @@ fn standing(family: Family, position: Int) -> Standing {
   Standing {
     number: child.number,
     label: child.label(),
+    is_named: not child.name.is_blank(),
     step: next_step(answers),
     spoken: answers.spoken(),
   }

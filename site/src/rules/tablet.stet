@@ -18,6 +18,7 @@ pub type Tablet {
   // The position of the child who is being asked about.
   current: Int = 0,
   shows_everyone: Bool = false,
+  shows_pass: Bool = false,
   card: Card? = none,
   language: Language = :english,
   // A spoken question whose answer the clerk has gone back to.
@@ -34,7 +35,7 @@ pub fn Tablet.new() -> Tablet {
   claim result.family.children.size == 1 and result.family.children[0].name == ""
   claim every question: Question { result.answer(0, question) is none }
   claim result.tab() == :child(0) and result.language is :english
-  claim result.card is none and result.reopened is none
+  claim result.card is none and result.reopened is none and not result.shows_pass
 
   Tablet { family: Family() }
 }
@@ -51,6 +52,7 @@ fn Tablet.step(self) -> Step {
 // All that a view can draw from.
 pub data Shown {
   tab: Tab,
+  shows_pass: Bool,
   card: Card?,
   language: Language,
   reopened: Question?,
@@ -89,6 +91,7 @@ pub fn Tablet.shown(self) -> Shown {
   answers = @family.answers_for(@current)
   Shown {
     tab: @tab(),
+    shows_pass: @shows_pass,
     card: @card,
     language: @language,
     reopened: @reopened,
@@ -187,6 +190,19 @@ pub fn Tablet.put_card_away(edit self) {
   @card = none
 }
 
+// The pass only covers the clerk's side, so closing it finds everything as it was.
+pub fn Tablet.open_pass(edit self) {
+  claim identical(self, Tablet { ..old self, shows_pass: true })
+
+  @shows_pass = true
+}
+
+pub fn Tablet.close_pass(edit self) {
+  claim identical(self, Tablet { ..old self, shows_pass: false })
+
+  @shows_pass = false
+}
+
 pub fn Tablet.switch_language(edit self) {
   claim identical(self, Tablet { ..old self, language: @language })
 
@@ -256,6 +272,7 @@ pub proof fn a_cards_answer_shows_only_in_the_steps(one: Tablet, other: Tablet, 
   require (one.family == Family()) == (other.family == Family())
   require one.current == other.current and one.shows_everyone == other.shows_everyone
   require one.card == other.card
+    and one.shows_pass == other.shows_pass
     and one.language == other.language
     and one.reopened == other.reopened
   require 0 <= child < one.family.children.size

@@ -2,10 +2,11 @@
 import icons { Icon }
 import widgets/dialog
 import ../rules/answers { Answer }
-import ../rules/languages { Phrase, label_in, prompt_in }
+import ../rules/languages { label_in, prompt_in }
 import ../rules/questions { Choice, Question, hint, topic }
 import ../rules/tablet { Card }
 import ../visit
+import ./language { LanguageSwitch, words }
 
 // This side faces the line, so it doesn't say what the card asks.
 pub view TurnTheTablet(question: Question) {
@@ -34,16 +35,12 @@ pub view ParentsSide(card: Card) {
   </dialog.AlertDialog>
 }
 
-fn words(phrase: Phrase) -> Text { visit.language.say(phrase) }
-
 fn subject_of(question: Question) -> Text {
   if question.scope is :household { return words(:household) }
   if visit.child_name.is_blank() { words(:this_child) } else { visit.child_label }
 }
 
 view Asking(question: Question, choices: [Choice]) {
-  other_language = visit.language.other()
-
   <div class="face">
     <p class="eyebrow">"{words(:about)} {subject_of(question)}"</p>
     <h1 tabindex="-1" autofocus>{prompt_in(visit.language, question)}</h1>
@@ -60,10 +57,7 @@ view Asking(question: Question, choices: [Choice]) {
   </div>
   <div class="margin">
     <button class="ghost" on.click={visit.put_card_away()}>{words(:close)}</button>
-    <button class="ghost" lang={other_language.code} on.click={visit.switch_language()}>
-      <Icon name={icons.languages}/>
-      {other_language.own_name}
-    </button>
+    <LanguageSwitch/>
   </div>
 }
 

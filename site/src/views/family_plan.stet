@@ -1,4 +1,5 @@
 // Every child's result on one screen, so that the family waits at each desk only once.
+import ../rules/languages { place_in }
 import ../rules/papers { papers_for }
 import ../rules/plan { Place, Standing, stops }
 import ../visit
@@ -33,12 +34,7 @@ pub view FamilyPlan() {
 
 view Stop(place: Place) {
   <li class="stop">
-    <h2>
-      match place {
-        :indoors => "Indoors, in the Welcome Room"
-        :desk(desk) => "Desk {desk.number}, {desk.place}"
-      }
-    </h2>
+    <h2>{place_in(:english, place)}</h2>
     for child in visit.children {
       if child.place() == some(place) { <Errand child={child}/> }
     }

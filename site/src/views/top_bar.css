@@ -44,8 +44,14 @@ header {
 .tab strong { max-width: 7rem; overflow: hidden; text-overflow: ellipsis }
 .tab small { font-size: 0.74rem; font-weight: 400 }
 
+/* Siblings' tabs need the room that Family pass takes, so the school's name gives it up. */
+@media (min-width: 941px) and (max-width: 1365px) {
+  header:has(.pass):has(:global([role="tab"] + [role="tab"])) .school p { display: none }
+}
+
 @media (max-width: 940px) {
   header { flex-wrap: wrap; column-gap: 0.4rem }
+  .actions { flex: 1; flex-wrap: wrap; justify-content: end }
   .children { order: 1; flex-basis: 100% }
 }
 

@@ -14,6 +14,11 @@ pub view TopBar(...header) {
     </div>
     <ChildTabs/>
     <div class="actions">
+      if visit.is_finished {
+        <button class="pass" on.click={visit.open_pass()}>
+          <Icon name={icons.ticket}/>"Family pass"
+        </button>
+      }
       <button on.click={visit.add_sibling()}><Icon name={icons.user_plus}/>"Add a sibling"</button>
       <button class.primary={visit.is_finished} on.click={await leave_family()}>
         "Next family"

@@ -1,0 +1,63 @@
+/* The pass is light in dark mode too, since it's for a camera or a printer. */
+.family-pass {
+  box-sizing: border-box;
+  width: 100%;
+  max-width: none;
+  max-height: none;
+  margin: 0;
+  padding: 0;
+  border: 0;
+  border-radius: 0;
+  background: var(--sheet);
+  box-shadow: none;
+  animation: none;
+}
+
+.page {
+  display: grid;
+  grid-template:
+    "header header" auto
+    "stops checklist" 1fr
+    "buttons buttons" auto
+    / minmax(0, 2fr) minmax(0, 3fr);
+  gap: 0.8rem 1.8rem;
+  box-sizing: border-box;
+  max-width: 64rem;
+  margin-inline: auto;
+  padding: 1rem 1.5rem;
+  font-size: 1rem;
+  line-height: 1.25;
+  overflow-wrap: anywhere;
+}
+
+header { grid-area: header; padding-bottom: 0.6rem; border-bottom: 2px dashed var(--line) }
+h1 { font-size: 2rem; font-weight: 600 }
+h2.eyebrow, button { font-size: 1rem }
+h3 { margin: 0.6rem 0 0.15rem; font: 700 1.05rem / 1.2 var(--font-sans) }
+p, li, ol, ul { margin: 0 }
+ol, ul { padding: 0; list-style: none }
+
+.stops { grid-area: stops }
+.stops h3 { font: 600 1.3rem / 1.15 var(--font-heading) }
+.stops strong { color: var(--primary-text); white-space: nowrap }
+
+.checklist { grid-area: checklist }
+label { display: flex; align-items: start; gap: 0.5rem; margin: 0; padding-block: 1px; font: inherit }
+input { flex: none; width: 1rem; height: 1rem; margin: 0.1rem 0 0 }
+
+footer { grid-area: buttons; display: flex; flex-wrap: wrap; justify-content: end; gap: 0.5rem; margin: 0 }
+
+@media screen {
+  .family-pass { height: 100dvh }
+  .page { min-height: 100% }
+}
+
+@media screen and (max-width: 560px) {
+  .page { grid-template: "header" "stops" "checklist" 1fr "buttons" / minmax(0, 1fr) }
+}
+
+@media print {
+  .family-pass { background: none }
+  .page { padding: 0 }
+  footer { display: none }
+}

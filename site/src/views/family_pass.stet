@@ -1,0 +1,85 @@
+// What the family takes away, as a photograph or on paper. Like a result, it names no route.
+import icons { Icon }
+import widgets/dialog
+import ../rules/checklist { checklist_for }
+import ../rules/languages { child_in, paper_in, place_in }
+import ../rules/papers { Paper }
+import ../rules/plan { Place, Standing, stops }
+import ../visit
+import ./language { LanguageSwitch, words }
+
+pub view FamilyPass() {
+  <dialog.AlertDialog
+    class="family-pass light"
+    aria-label={words(:pass)}
+    lang={visit.language.code}
+    on.close={visit.close_pass()}
+  >
+    <div class="page">
+      <header>
+        <h1 tabindex="-1" autofocus>{words(:pass)}</h1>
+        <p>{words(:school)}</p>
+      </header>
+      <section class="stops">
+        <h2 class="eyebrow">{words(:stops)}</h2>
+        <ol>
+          for place in stops(visit.children) key place { <Stop place={place}/> }
+        </ol>
+      </section>
+      <Checklist/>
+      <footer>
+        <LanguageSwitch/>
+        <button on.click={Window.print()}><Icon name={icons.printer}/>{words(:print)}</button>
+        <button class="primary" on.click={visit.close_pass()}>{words(:close_pass)}</button>
+      </footer>
+    </div>
+  </dialog.AlertDialog>
+}
+
+view Stop(place: Place) {
+  <li>
+    <h3>{place_in(visit.language, place)}</h3>
+    for child in visit.children {
+      if child.place() == some(place) { <Errand child={child}/> }
+    }
+  </li>
+}
+
+view Errand(child: Standing) {
+  <p>
+    "{child_in(visit.language, child)}: "
+    if child.step is :go_to_desk(route) {
+      "{words(:form)} " <strong>{route.form}</strong>
+    } else {
+      {words(:conversation)}
+    }
+  </p>
+}
+
+view Checklist() {
+  live checklist = checklist_for(visit.children)
+
+  <section class="checklist">
+    <h2 class="eyebrow">{words(:checklist)}</h2>
+    if not @checklist.household.is_empty() {
+      <h3>{words(:whole_household)}</h3>
+      <Boxes papers={@checklist.household}/>
+    }
+    for position, child in visit.children {
+      <h3>{child_in(visit.language, child)}</h3>
+      if child.step is :go_indoors {
+        <p>{words(:any_papers)}</p>
+      } else {
+        <Boxes papers={@checklist.children[position]}/>
+      }
+    }
+  </section>
+}
+
+view Boxes(papers: [Paper]) {
+  <ul>
+    for paper in papers {
+      <li><label><input type="checkbox"/>{paper_in(visit.language, paper)}</label></li>
+    }
+  </ul>
+}
