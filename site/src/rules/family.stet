@@ -19,6 +19,16 @@ pub fn Family.new() -> Family {
   Family { household: Answers(), children: [Child { number: 1 }] }
 }
 
+// The children are unnamed, and numbered from 1.
+pub fn Family.restored(household: Answers, own: [Answers]) -> Family {
+  require own.size >= 1
+
+  Family {
+    household,
+    children: List.filled_by(own.size, position => Child { number: position + 1, own: own[position] }),
+  }
+}
+
 // Here and below, `child` is a position in `children`.
 pub fn Family.answers_for(self, child: Int) -> Answers {
   combined(@household, @children[child].own)

@@ -1,0 +1,100 @@
+import ./questions { Question }
+
+// Each answer goes to a child by its position, and those with no answers are children too.
+type Told = List<List<Answer>> where 1 <= it.size <= 6
+
+fn family_that_told(told: [List<Answer>]) -> Family {
+  var family = Family()
+  for position, answers in told {
+    if position > 0 { family.add_sibling() }
+    for answer in answers { family.record(position, answer) }
+  }
+
+  family
+}
+
+fn aloud(told: [List<Answer>]) -> List<List<Answer>> {
+  told.map(answers => answers.filter(answer => not answer.question().is_delicate))
+}
+
+fn three_children() -> Family {
+  family_that_told([
+    [
+      :chose(:new_here), :chose(:in_zone), :chose(:kindergarten), :chose(:has_bill),
+      :chose(:has_certificate),
+    ],
+    [:chose(:new_here), :chose(:grade_school), :chose(:in_english), :chose(:has_certificate)],
+    [:chose(:returning)],
+  ])
+}
+
+test "a code brings back the spoken answers, and no name or card's answer" (told: Told) {
+  var family = family_that_told(told)
+  family.rename(0, "Ana")
+  code = code_of(family)
+  expect code == code_of(family_that_told(aloud(told)))
+  expect family_in(code) == family_that_told(aloud(told))
+  expect code.replace("-", "").size <= 6 + 3 * told.size
+  expect code.split('-').list().all(group => 1 <= group.size <= 4)
+  expect code.bytes.all(byte => byte is '-' | '2'..='9' | 'A'..='Z' and byte is not 'O' | 'I' | 'L')
+}
+
+test "every reply to every spoken question comes back, for a sibling too" {
+  for question in Question.all.filter(asked => not asked.is_delicate) {
+    var replies = question.choices().map(choice => Answer.chose(choice))
+    replies.append([:dont_know(question), :rather_not_say(question)])
+    for reply in replies {
+      family = family_that_told([[], [reply]])
+      expect family_in(code_of(family)) == family
+    }
+  }
+}
+
+// This was worked out apart from the code. If it changes, passes already given out stop working.
+test "the layout stays as it is" { expect code_of(three_children()) == "H5T5-YM52-TWD3" }
+
+test "case, spaces and dashes don't matter" {
+  code = code_of(three_children())
+  typed = each(code.lower_ascii(), code.replace("-", ""), " -{code.replace("-", " \t- ")}\n")
+  expect family_in(typed) == three_children()
+}
+
+test "children are numbered from 1, whoever was removed" {
+  var family = three_children()
+  family.remove(0)
+  restored = family_in(code_of(family)) else panic("it's a good code")
+  expect restored.children.map(child => child.label()) == ["Child 1", "Child 2"]
+  expect restored.answers_for(1) == family.answers_for(1)
+}
+
+test "a wrong, swapped, missing or extra character is refused, as is a code cut short" {
+  family = each(Family(), three_children())
+  code = code_of(family).replace("-", "")
+  for at in 0..code.size {
+    (before, here, after) = (code[..at], code[at..at + 1], code[at + 1..])
+    expect family_in(before) is none and family_in("{before}{after}") is none
+    for other in "{alphabet}0O1IL.é".chars {
+      if "{other}" != here { expect family_in("{before}{other}{after}") is none }
+      expect family_in("{before}{other}{here}{after}") is none
+    }
+
+    if not after.is_empty() and after[..1] != here {
+      expect family_in("{before}{after[..1]}{here}{after[1..]}") is none
+    }
+  }
+}
+
+test "a made-up code with the right check can't put in a card's answer" (digits: List<Digit>) {
+  symbols = with_check(digits).map(digit => alphabet[digit])
+  if family_in(symbols.utf8_lossy()) is some(family) {
+    expect symbols_of(family) == symbols
+    for child in 0..family.children.size {
+      expect family.answers_for(child) == family.answers_for(child).spoken()
+    }
+  }
+}
+
+test "a family of any size has a code" {
+  family = family_that_told(List.filled(500, [Answer.chose(:returning)]))
+  expect family_in(code_of(family)) == family
+}
