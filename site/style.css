@@ -6,6 +6,7 @@
   --radius: 14px;
   --font-size: 17px;
   --font-heading: "Iowan Old Style", "Palatino Linotype", Palatino, Georgia, "Liberation Serif", serif;
+  --font-code: ui-monospace, Menlo, Consolas, "Liberation Mono", monospace;
   --paper: light-dark(#f8f3e7, #171b18);
   --sheet: light-dark(#fffdf8, #222823);
   --line: light-dark(#ddd3bd, #3b443c);

@@ -12,8 +12,9 @@ import ./views/question { SpokenQuestion }
 import ./views/top_bar { TopBar }
 import ./visit
 
-// Nothing but a tap on an answer records one.
+// Nothing but a tap on an answer, or a code, records one.
 claim never uses Family.record except [visit.answer_aloud, visit.answer_card]
+claim never uses Family.restored except [visit.enter_code]
 
 // Nothing is saved, so a stray Reload or Back would lose the family.
 task ask_before_losing_a_family {

@@ -60,6 +60,8 @@ pub fn pass_checklist(tab: BrowserTab) -> List<Text> {
   tab.texts(css(".checklist :is(h3, li, p)"))
 }
 
+pub fn pass_code(tab: BrowserTab) -> Text { tab.texts(css(".code strong")).join(" | ") }
+
 // Ana goes to Desk 3, Ben to Desk 2 and Cy to Desk 1.
 pub fn ana_ben_and_cy() -> BrowserTab {
   tab = new_kindergartner()

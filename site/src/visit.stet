@@ -1,5 +1,6 @@
 // The clerk's visit with one family. It's all in one var, so Next family can't miss a part.
 import ./rules/answers { Answer }
+import ./rules/code { with_plain_separators }
 import ./rules/questions { Choice, Question, Scope }
 import ./rules/tablet { Tab, Tablet }
 
@@ -23,6 +24,7 @@ pub live language = @shown.language
 pub live reopened = @shown.reopened
 
 pub live children = @shown.children
+pub live code = @shown.code
 pub live is_begun = @shown.is_begun
 pub live is_finished = @children.all(child => child.place() is not none)
 
@@ -59,6 +61,9 @@ pub fn answer_aloud(answer: Answer) {
 
   if take_tap() { @state.answer_aloud(answer) }
 }
+
+// Returns false, and changes nothing, unless the text is a good code.
+pub fn enter_code(typed: Str) -> Bool { @state.enter_code(with_plain_separators(typed)) }
 
 pub fn reopen(question: Question) {
   fade_in()

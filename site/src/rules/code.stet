@@ -28,6 +28,17 @@ pub fn family_in(typed: Str) -> Family? {
   if symbols_of(family) == symbols { family } else { none }
 }
 
+// A tablet's keyboard, or a photograph's copied text, may give a fancier dash or space.
+pub fn with_plain_separators(typed: Str) -> Text {
+  var plain = ""
+  for character in typed.chars {
+    is_fancy = character is '\u{a0}' | '\u{2000}'..='\u{200b}' | '\u{2010}'..='\u{2015}' | '\u{202f}' | '\u{2212}'
+    plain.push_char(if is_fancy { '-' } else { character })
+  }
+
+  plain
+}
+
 fn symbols_in(typed: [u8]) -> List<u8> {
   typed.filter(byte => byte != '-' and not byte.is_space()).map(byte => byte.upper_ascii())
 }

@@ -2,6 +2,7 @@
 // so the page can only read them through `shown`, which has no card's answer.
 import ./admissions_key { Step, next_step }
 import ./answers { Answer, Answers, same_answers }
+import ./code { code_of, family_in }
 import ./family { Family, differ_only_in_taps }
 import ./languages { Language }
 import ./plan { Standing, standings }
@@ -58,6 +59,7 @@ pub data Shown {
   reopened: Question?,
   is_begun: Bool,
   children: List<Standing>,
+  code: Text,
   // The rest is about the child who is being asked about.
   child_number: Int,
   child_name: Text,
@@ -80,6 +82,7 @@ pub fn Tablet.shown(self) -> Shown {
   claim if @reopened is none { result.step == next_step(@family.answers_for(@current)) }
   claim if result.step is :ask_aloud(question) { not question.is_delicate }
   claim result.card == @card and result.children == standings(@family)
+  claim result.code == code_of(@family)
 
   // The leaves follow the spoken answers, and none shrinks while its route could be the child's.
   claim result.routes == remaining(result.spoken)
@@ -97,6 +100,7 @@ pub fn Tablet.shown(self) -> Shown {
     reopened: @reopened,
     is_begun: @family != Family(),
     children: standings(@family),
+    code: code_of(@family),
     child_number: child.number,
     child_name: child.name,
     child_label: child.label(),
@@ -149,6 +153,18 @@ pub fn Tablet.answer_card(edit self, answer: Answer) {
 
   @card = :answered
   @family.record(@current, answer)
+}
+
+// Returns false, and changes nothing, unless the text is a good code.
+pub fn Tablet.enter_code(edit self, typed: Str) -> Bool {
+  claim match family_in(typed) {
+    some(family) => result and self == Tablet { family }
+    none => not result and identical(self, old self)
+  }
+
+  family = family_in(typed) else return false
+  self = Tablet { family }
+  true
 }
 
 pub fn Tablet.erase(edit self, question: Question) {

@@ -30,7 +30,19 @@
   overflow-wrap: anywhere;
 }
 
-header { grid-area: header; padding-bottom: 0.6rem; border-bottom: 2px dashed var(--line) }
+header {
+  grid-area: header;
+  display: flex;
+  flex-wrap: wrap;
+  justify-content: space-between;
+  gap: 0.5rem 1.5rem;
+  padding-bottom: 0.6rem;
+  border-bottom: 2px dashed var(--line);
+}
+
+.code { display: grid }
+.code strong { font: 700 2.2rem / 1.1 var(--font-code) }
+
 h1 { font-size: 2rem; font-weight: 600 }
 h2.eyebrow, button { font-size: 1rem }
 h3 { margin: 0.6rem 0 0.15rem; font: 700 1.05rem / 1.2 var(--font-sans) }

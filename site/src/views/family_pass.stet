@@ -17,8 +17,11 @@ pub view FamilyPass() {
   >
     <div class="page">
       <header>
-        <h1 tabindex="-1" autofocus>{words(:pass)}</h1>
-        <p>{words(:school)}</p>
+        <div>
+          <h1 tabindex="-1" autofocus>{words(:pass)}</h1>
+          <p>{words(:school)}</p>
+        </div>
+        <p class="code">"{words(:code)} " <strong translate="no">{visit.code}</strong></p>
       </header>
       <section class="stops">
         <h2 class="eyebrow">{words(:stops)}</h2>

@@ -1,6 +1,7 @@
 import test_tabs { css, open_tab, role, wait }
 import ../clerk {
-  ana_ben_and_cy, answer_cards, heading, new_kindergartner, pass_checklist, pass_stops, tap,
+  ana_ben_and_cy, answer_cards, heading, new_kindergartner, pass_checklist, pass_code, pass_stops,
+  tap,
 }
 
 with test_tabs
@@ -96,7 +97,9 @@ test "the pass shares the cards' language, until the next family" {
   tab.type("Child’s first name", "Ana")
   tap(tab, ["Add a sibling", "Don’t know", "Family pass"])
   expect tab.attribute(css("dialog"), "lang") == "es"
-  expect tab.texts(css("header > *, h2, button")) == [
+  code = pass_code(tab)
+  expect tab.texts(css(".code")) == ["Su código {code}"]
+  expect tab.texts(css("header div > *, h2, button")) == [
     "Pase familiar", "Escuela Linden", "Adónde ir", "Tenga a mano", "English", "Imprimir", "Cerrar",
   ]
   expect pass_stops(tab) == [
@@ -111,6 +114,7 @@ test "the pass shares the cards' language, until the next family" {
 
   tap(tab, ["English"])
   expect pass_stops(tab)[2..] == ["Desk 3, beside the sandbox", "Ana: form E-33"]
+  expect pass_code(tab) == code
   tap(tab, ["Español", "Cerrar"])
   expect heading(tab) == "Let’s finish this indoors."
   tap(tab, ["Add a sibling", "No, new here", "Pre-K", "Not with me", "Show the card"])

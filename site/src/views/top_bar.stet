@@ -5,6 +5,7 @@ import widgets/tabs
 import ../rules/plan { Place }
 import ../rules/tablet { Tab }
 import ../visit
+import ./code_entry { EnterACode }
 
 pub view TopBar(...header) {
   <header ...>
@@ -14,6 +15,7 @@ pub view TopBar(...header) {
     </div>
     <ChildTabs/>
     <div class="actions">
+      if not visit.is_begun { <EnterACode/> }
       if visit.is_finished {
         <button class="pass" on.click={visit.open_pass()}>
           <Icon name={icons.ticket}/>"Family pass"

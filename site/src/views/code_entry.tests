@@ -1,0 +1,161 @@
+import test_tabs { BrowserTab, css, open_tab, role }
+import ../clerk {
+  ana_ben_and_cy, answer_cards, directions, heading, household_notes, new_kindergartner, own_notes,
+  pass_checklist, pass_code, pass_stops, tap,
+}
+import ../onlooker { transcript }
+import ../rules/questions { Choice }
+
+with test_tabs
+
+const field = "Code on the pass"
+const refusal = "That code isn’t right. Check it and try again."
+
+fn read_code(tab: BrowserTab) -> Text {
+  tap(tab, ["Family pass"])
+  code = pass_code(tab)
+  tap(tab, ["Close"])
+  code
+}
+
+fn try_code(tab: BrowserTab, typed: Str) {
+  tab.type(field, typed)
+  tap(tab, ["Use this code"])
+}
+
+fn another_tablet_given(typed: Str) -> BrowserTab {
+  tab = open_tab("/", browser: "another tablet")
+  tap(tab, ["Enter a code"])
+  try_code(tab, typed)
+  tab
+}
+
+test "a code brings each child's notes to another tablet, without the names" {
+  first = ana_ben_and_cy()
+  code = read_code(first)
+  expect code.replace("-", "").size <= 15
+
+  tab = another_tablet_given(code.lower_ascii().replace("-", each(" ", "—", "\u{a0}")))
+  expect tab.texts(css("[aria-selected=true]")) == ["Child 1 Desk 3"]
+  expect not tab.is_visible("Enter a code") and tab.count(css("dialog")) == 0
+  for (was, now) in [
+    ("Ana Desk 3", "Child 1 Desk 3"),
+    ("Ben Desk 2", "Child 2 Desk 2"),
+    ("Cy Desk 1", "Child 3 Desk 1"),
+  ] {
+    tap(first, [was])
+    tap(tab, [now])
+    expect own_notes(tab) == own_notes(first) and household_notes(tab) == household_notes(first)
+  }
+
+  expect read_code(tab) == code
+  expect tab.stored_keys(:local).is_empty() and tab.stored_keys(:session).is_empty()
+}
+
+test "a wrong or empty code is refused and stays in the field, and Cancel leaves no trace" {
+  code = read_code(ana_ben_and_cy())
+  tab = open_tab("/", browser: "another tablet")
+  fresh = transcript(tab)
+  tap(tab, ["Enter a code"])
+  expect tab.count(role(:alert)) == 0
+  tap(tab, ["Use this code"])
+  expect tab.texts(role(:alert)) == [refusal]
+  for at in 0..code.size {
+    wrong = "{code[..at]}{if code[at] == 'X' { "Y" } else { "X" }}{code[at + 1..]}"
+    try_code(tab, wrong)
+    expect tab.texts(role(:alert)) == [refusal] and tab.value(field) == wrong
+  }
+
+  tap(tab, ["Cancel"])
+  expect transcript(tab) == fresh
+  tap(tab, ["Enter a code"])
+  expect tab.value(field) == "" and tab.count(role(:alert)) == 0
+}
+
+test "a refused code can be corrected, and sent with Enter" {
+  code = read_code(ana_ben_and_cy())
+  tab = another_tablet_given(code[1..])
+  expect tab.is_visible(refusal)
+  tab.type(field, code)
+  tab.press_in(field, "enter")
+  expect heading(tab) == "Desk 3, beside the sandbox"
+}
+
+test "a card's answer changes the pass but not its code, so the card comes up afresh" {
+  var codes = Set<Text>()
+  for (reply, stop) in [
+    (Choice.temporary_home.label, "Desk 2, under the linden tree | Child 1: form E-22"),
+    (Choice.own_home.label, "Desk 3, beside the sandbox | Child 1: form E-33"),
+    ("Rather not say", "Indoors, in the Welcome Room | Child 1: a private conversation"),
+  ] {
+    tab = new_kindergartner()
+    tap(tab, ["Not with me", "Yes, it’s here", "Show the card", reply, "Continue"])
+    expect tab.is_visible("Quiet questions Hidden")
+    tap(tab, ["Family pass"])
+    expect pass_stops(tab).join(" | ") == stop
+    _ = codes.add(pass_code(tab))
+    if reply == "Rather not say" {
+      expect pass_checklist(tab) == ["Child 1", "Bring whatever papers you have"]
+      expect tab.count(role(:checkbox)) == 0
+    }
+  }
+
+  expect codes.size == 1
+  for code in codes {
+    tab = another_tablet_given(code)
+    expect heading(tab) == "Turn the tablet toward the parent."
+    expect not tab.is_visible("Quiet questions Hidden") and not tab.is_visible("Family pass")
+    answer_cards(tab, [:temporary_home])
+    expect read_code(tab) == code
+  }
+}
+
+test "a “Don’t know” comes back, and correcting it gives a new pass" {
+  tab = open_tab("/")
+  tap(tab, ["No, new here", "The Linden zone", "Don’t know", "At school, in English"])
+  tap(tab, ["Yes, it’s here", "Yes, it’s here"])
+  code = read_code(tab)
+  tap(tab, ["Next family", "Enter a code"])
+  try_code(tab, code)
+  expect heading(tab) == "Let’s finish this indoors."
+  tap(tab, ["Starting Don’t know", "Grades 1 to 5"])
+  expect directions(tab) == "Desk 2, under the linden tree: Form E-21"
+  tap(tab, ["Family pass"])
+  expect pass_stops(tab) == ["Desk 2, under the linden tree", "Child 1: form E-21"]
+  expect pass_code(tab) != code
+}
+
+test "a code can't be entered once there's an answer, a name or a sibling" {
+  tab = open_tab("/")
+  expect tab.is_visible("Enter a code")
+  entry = each("No, new here", "Add a sibling", "a name")
+  if entry == "a name" { tab.type("Child’s first name", "Ana") } else { tap(tab, [entry]) }
+  expect not tab.is_visible("Enter a code")
+}
+
+test "a double tap on Cancel doesn't answer the question behind the dialog" {
+  tab = open_tab("/")
+  tap(tab, ["Enter a code"])
+  tab.click("Cancel")
+  tab.click("No, new here")
+  expect heading(tab) == "Has this child been at Linden School before?"
+}
+
+test "the browser's Undo and Redo don't bring back a code that was accepted or canceled" {
+  set_time_limit(120s)
+  tab = open_tab("/")
+
+  // Only Chromium keeps a field's history, and asking for a layout moves the test there.
+  _ = tab.bounding_box("Enter a code")
+  tap(tab, ["Yes, returning"])
+  code = read_code(tab)
+  tap(tab, ["Next family", "Enter a code"])
+  tab.type(field, "{code}X")
+  tab.press("backspace")
+  ending: List<Str> = each(["Cancel"], ["Use this code", "Next family"])
+  tap(tab, ending + ["Enter a code"])
+  for keys in ["ctrl+z", "ctrl+z", "ctrl+shift+z", "ctrl+shift+z"] {
+    tab.press_in(field, keys)
+    expect tab.value(field) == ""
+  }
+}
