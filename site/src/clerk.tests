@@ -56,9 +56,7 @@ pub fn household_notes(tab: BrowserTab) -> List<Text> { tab.texts(css(".househol
 
 pub fn pass_stops(tab: BrowserTab) -> List<Text> { tab.texts(css(".stops h3, .stops p")) }
 
-pub fn pass_checklist(tab: BrowserTab) -> List<Text> {
-  tab.texts(css(".checklist :is(h3, li, p)"))
-}
+pub fn pass_checklist(tab: BrowserTab) -> List<Text> { tab.texts(css(".checklist :is(h3, li, p)")) }
 
 pub fn pass_code(tab: BrowserTab) -> Text { tab.texts(css(".code strong")).join(" | ") }
 

@@ -32,7 +32,8 @@ pub fn family_in(typed: Str) -> Family? {
 pub fn with_plain_separators(typed: Str) -> Text {
   var plain = ""
   for character in typed.chars {
-    is_fancy = character is '\u{a0}' | '\u{2000}'..='\u{200b}' | '\u{2010}'..='\u{2015}' | '\u{202f}' | '\u{2212}'
+    is_fancy = character is '\u{a0}' | '\u{2000}'..='\u{200b}' | '\u{2010}'..='\u{2015}'
+      | '\u{202f}' | '\u{2212}'
     plain.push_char(if is_fancy { '-' } else { character })
   }
 

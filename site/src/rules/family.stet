@@ -25,7 +25,10 @@ pub fn Family.restored(household: Answers, own: [Answers]) -> Family {
 
   Family {
     household,
-    children: List.filled_by(own.size, position => Child { number: position + 1, own: own[position] }),
+    children: List.filled_by(own.size, position => Child {
+      number: position + 1,
+      own: own[position],
+    }),
   }
 }
 

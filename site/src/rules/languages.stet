@@ -15,26 +15,26 @@ pub fn Language.other(self) -> Language {
   if self is :english { :spanish } else { :english }
 }
 
-pub table Phrase | english: Str                         | spanish: Str {
-  about          | "About"                              | "Sobre"
-  household      | "your household"                     | "su hogar"
-  this_child     | "this child"                         | "este menor"
-  just_tap       | "Just tap, with no need to speak."   | "Solo toque, no hace falta hablar."
-  may_apply      | "You can apply whatever you answer." | "Ninguna respuesta impide la solicitud."
-  close          | "Close without answering"            | "Cerrar sin responder"
-  thanks         | "Thank you. Your answer is hidden."  | "Gracias. Su respuesta está oculta."
-  go_on          | "Continue"                           | "Continuar"
-  pass           | "Family pass"                        | "Pase familiar"
-  school         | "Linden School"                      | "Escuela Linden"
-  stops          | "Where to go"                        | "Adónde ir"
-  form           | "form"                               | "formulario"
-  conversation   | "a private conversation"             | "una conversación privada"
-  checklist      | "Have ready"                         | "Tenga a mano"
-  whole_household | "Household"                         | "Hogar"
-  any_papers     | "Bring whatever papers you have"     | "Traiga los documentos que tenga"
-  code | "Your code" | "Su código"
-  print          | "Print"                              | "Imprimir"
-  close_pass     | "Close"                              | "Cerrar"
+pub table Phrase  | english: Str                         | spanish: Str {
+  about           | "About"                              | "Sobre"
+  household       | "your household"                     | "su hogar"
+  this_child      | "this child"                         | "este menor"
+  just_tap        | "Just tap, with no need to speak."   | "Solo toque, no hace falta hablar."
+  may_apply       | "You can apply whatever you answer." | "Ninguna respuesta impide la solicitud."
+  close           | "Close without answering"            | "Cerrar sin responder"
+  thanks          | "Thank you. Your answer is hidden."  | "Gracias. Su respuesta está oculta."
+  go_on           | "Continue"                           | "Continuar"
+  pass            | "Family pass"                        | "Pase familiar"
+  school          | "Linden School"                      | "Escuela Linden"
+  stops           | "Where to go"                        | "Adónde ir"
+  form            | "form"                               | "formulario"
+  conversation    | "a private conversation"             | "una conversación privada"
+  checklist       | "Have ready"                         | "Tenga a mano"
+  whole_household | "Household"                          | "Hogar"
+  any_papers      | "Bring whatever papers you have"     | "Traiga los documentos que tenga"
+  code            | "Your code"                          | "Su código"
+  print           | "Print"                              | "Imprimir"
+  close_pass      | "Close"                              | "Cerrar"
 }
 
 pub fn Language.say(self, phrase: Phrase) -> Text {
@@ -63,36 +63,36 @@ pub fn child_in(language: Language, child: Standing) -> Text {
 }
 
 pub table place_in(language: Language, place: Place) -> Text {
-  :english | :indoors => "Indoors, in the Welcome Room"
+  :english | :indoors    => "Indoors, in the Welcome Room"
   :english | :desk(desk) => "Desk {desk.number}, {desk.place}"
-  :spanish | :indoors => "Adentro, en la Sala de Bienvenida"
+  :spanish | :indoors    => "Adentro, en la Sala de Bienvenida"
   :spanish | :desk(desk) => "Mesa {desk.number}, {spanish_place(desk)}"
 }
 
 table spanish_place(desk: Desk) -> Str {
   :flagpole => "junto al asta de la bandera"
-  :tree => "bajo el tilo"
-  :sandbox => "junto al arenero"
-  :court => "en la cancha"
+  :tree     => "bajo el tilo"
+  :sandbox  => "junto al arenero"
+  :court    => "en la cancha"
 }
 
 pub table paper_in(language: Language, paper: Paper) -> Text {
-  :english | _ => paper.label
-  :spanish | :photo_id => "Su identificación con foto"
-  :spanish | :contacts => "Dos contactos de emergencia"
-  :spanish | :vaccinations => "Registro de vacunas"
-  :spanish | :bill => "Contrato de alquiler o factura de servicios"
-  :spanish | :any_mail => "Cualquier correspondencia a su nombre"
-  :spanish | :bill_or_mail => "Contrato de alquiler o factura, o bien cualquier correspondencia a su nombre"
-  :spanish | :certificate => "Acta de nacimiento"
-  :spanish | :any_record => "Cualquier documento oficial con el nombre del menor"
+  :english | _                      => paper.label
+  :spanish | :photo_id              => "Su identificación con foto"
+  :spanish | :contacts              => "Dos contactos de emergencia"
+  :spanish | :vaccinations          => "Registro de vacunas"
+  :spanish | :bill                  => "Contrato de alquiler o factura de servicios"
+  :spanish | :any_mail              => "Cualquier correspondencia a su nombre"
+  :spanish | :bill_or_mail          => "Contrato de alquiler o factura, o bien cualquier correspondencia a su nombre"
+  :spanish | :certificate           => "Acta de nacimiento"
+  :spanish | :any_record            => "Cualquier documento oficial con el nombre del menor"
   :spanish | :certificate_or_record => "Acta de nacimiento, o bien cualquier documento oficial con el nombre del menor"
-  :spanish | :report_card => "Última boleta de calificaciones"
-  :spanish | :school_records => "Expediente escolar, en cualquier idioma"
-  :spanish | :work_sample => "Una muestra de escritura del menor"
-  :spanish | :zone_letter => "Carta de la escuela de su zona"
-  :spanish | :staff_badge => "Credencial de empleado del distrito"
-  :spanish | :release_letter => "Carta de su propio distrito"
+  :spanish | :report_card           => "Última boleta de calificaciones"
+  :spanish | :school_records        => "Expediente escolar, en cualquier idioma"
+  :spanish | :work_sample           => "Una muestra de escritura del menor"
+  :spanish | :zone_letter           => "Carta de la escuela de su zona"
+  :spanish | :staff_badge           => "Credencial de empleado del distrito"
+  :spanish | :release_letter        => "Carta de su propio distrito"
 }
 
 test "every card is translated in full" {

@@ -50,18 +50,25 @@ p, li, ol, ul { margin: 0 }
 ol, ul { padding: 0; list-style: none }
 
 .stops { grid-area: stops }
-.stops h3 { font: 600 1.3rem / 1.15 var(--font-heading) }
+.stops li { margin-top: 0.6rem; padding: 0.5rem 0.8rem; border: 1px solid var(--line); border-radius: 14px }
+.stops h3 { margin-top: 0; font: 600 1.35rem / 1.15 var(--font-heading) }
+.stops p { font-size: 1.1rem }
 .stops strong { color: var(--primary-text); white-space: nowrap }
 
 .checklist { grid-area: checklist }
 label { display: flex; align-items: start; gap: 0.5rem; margin: 0; padding-block: 1px; font: inherit }
-input { flex: none; width: 1rem; height: 1rem; margin: 0.1rem 0 0 }
+input { flex: none; width: 1rem; height: 1rem; margin: 0.1rem 0 0; border-color: currentColor; border-radius: 3px }
 
-footer { grid-area: buttons; display: flex; flex-wrap: wrap; justify-content: end; gap: 0.5rem; margin: 0 }
+footer { grid-area: buttons; display: flex; flex-wrap: wrap; gap: 0.5rem; margin: 0 }
 
 @media screen {
   .family-pass { height: 100dvh }
   .page { min-height: 100% }
+}
+
+/* A tablet on its side has no height to spare, so the checklist runs down beside the buttons. */
+@media screen and (min-width: 941px) {
+  .page { grid-template-areas: "header header" "stops checklist" "buttons checklist" }
 }
 
 @media screen and (max-width: 560px) {

@@ -1,0 +1,89 @@
+// How the pass sits on a screen. test/pass_on_paper.py prints it, and measures its type.
+import test_tabs { BrowserTab, css, open_tab, role, wait }
+import ./clerk { ana_ben_and_cy, answer_cards, heading, tap }
+import ./rules/questions { Choice }
+
+with test_tabs
+
+// Each has four children with the widest names.
+pub table Fullest        | stops: Int | boxes: Int {
+  longest_lists          | 1          | 14
+  most_stops             | 4          | 11
+  most_for_the_household | 4          | 9
+}
+
+pub fn fullest_family(kind: Fullest) -> BrowserTab {
+  is_zoned = kind is not :most_for_the_household
+  tab = open_tab("/")
+  for child in 0..4 {
+    if child > 0 { tap(tab, ["Add a sibling"]) }
+    tab.type("Child’s first name", "W".repeat(24))
+    tap(tab, ["No, new here"])
+    if child == 0 and is_zoned { tap(tab, ["The Linden zone"]) }
+    if child == 0 and not is_zoned { tap(tab, ["Outside Millbrook", "Yes"]) }
+    if is_zoned {
+      tap(tab, ["Grades 1 to 5", "At school, in another language"])
+    }
+
+    if child == 0 {
+      tap(tab, ["Don’t know", "Don’t know"])
+      answer_cards(tab, [:own_home, :parent])
+    } else if kind is :longest_lists {
+      tap(tab, ["Don’t know"])
+      answer_cards(tab, [:parent])
+    } else {
+      custody: List<Str> = [Choice.guardian.label, Choice.foster_carer.label, "Don’t know"]
+      tap(tab, ["Not with me", "Show the card", custody[child - 1], "Continue"])
+    }
+  }
+
+  tab
+}
+
+test "the fullest passes fill a tablet without scrolling, either way up and in either language" {
+  set_time_limit(5m)
+  kind = Fullest.all[each(0..3)]
+  tab = fullest_family(kind)
+  tap(tab, ["Family pass"])
+  expect tab.count(css(".stops li")) == kind.stops and tab.count(role(:checkbox)) == kind.boxes
+  for language in ["Español", "English"] {
+    tap(tab, [language])
+    for (width, height) in [(1024, 768), (768, 1024)] {
+      tab.resize(width, height)
+      screen = tab.bounding_box(css("dialog"))
+      expect (screen.x, screen.y, screen.width, screen.height)
+        == (0.0, 0.0, F64(width), F64(height))
+      expect tab.bounding_box(css(".page")).height <= F64(height)
+      expect not tab.overflows_horizontally(css("dialog"))
+    }
+  }
+}
+
+test "Family pass leaves room for the longest result and the routes beneath it" {
+  set_time_limit(5m)
+  tab = fullest_family(:longest_lists)
+  for (width, height) in [(1024, 768), (768, 1024)] {
+    tab.resize(width, height)
+    expect tab.is_visible("Family pass") and tab.bounding_box(css(".tablet")).height <= F64(height)
+  }
+}
+
+test "the pass and its button fit a phone's width" {
+  set_time_limit(120s)
+  tab = ana_ben_and_cy()
+  tab.resize(360, 740)
+  expect not tab.overflows_horizontally(css("html"))
+  tap(tab, ["Family pass", "Español"])
+  expect not tab.overflows_horizontally(css("dialog"))
+}
+
+// Next family would clear this family without asking, and Family pass is among those buttons.
+test "no button on the pass is over one in the top bar, for a double tap to hit" {
+  set_time_limit(120s)
+  tab = ana_ben_and_cy()
+  (width, height) = each((1024, 768), (768, 1024))
+  tab.resize(width, height)
+  bar = tab.bounding_box(css(".top-bar"))
+  tap(tab, ["Family pass"])
+  expect not tab.bounding_boxes(css("button")).any(button => button.overlaps(bar))
+}
