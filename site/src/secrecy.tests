@@ -3,6 +3,8 @@
 import test_tabs { BrowserTab, css, open_tab }
 import ./clerk { answer_cards, forms_own_paper, tap, with_no_papers }
 import ./onlooker { delicate_words_in, transcript }
+import ./rules/languages { Language, paper_in, place_in }
+import ./rules/papers { Paper }
 import ./rules/questions { Question }
 import ./rules/routes { Desk, Route }
 
@@ -162,4 +164,52 @@ test "no tap shows in a dialog, or while the clerk corrects an answer" {
     "Birth certificate Not with me", "Yes, it’s here", "Lease or bill Not with me",
     "Yes, it’s here",
   ])
+}
+
+// The pass as it reads in one language, apart from the desk, the form and that form's own paper.
+fn pass_without_directions(tab: BrowserTab, language: Language) -> Text {
+  var text = transcript(tab)
+  expect delicate_words_in(text) == []
+  expect not Route.all.any(route => text.lower_ascii().contains(route.title.lower_ascii()))
+  for paper in Paper.all {
+    if paper.only_for is some(route) and text.contains(route.form) {
+      // The transcript has a paper's box in brackets, and then its words.
+      label = paper_in(language, paper)
+      text = text.replace("[{label}]", "").replace(label, "")
+    }
+  }
+
+  for route in Route.all { text = text.replace(route.form, "FORM") }
+  for desk in Desk.all { text = text.replace(place_in(language, :desk(desk)), "DESK") }
+  text.words().list().join(" ")
+}
+
+test "no tap shows on the pass or in its code, and no route is named, in either language" {
+  set_time_limit(5m)
+  said: List<Str> = each(
+    ["The Linden zone", "Grades 1 to 5", "At school, in another language"],
+    ["The Linden zone", "Kindergarten"],
+    ["Elsewhere in Millbrook"],
+    ["Outside Millbrook", "Yes"],
+  )
+  var passes = Set<(Bool, Text, Text)>()
+  for housing in replies_to(:housing) {
+    for custody in replies_to(:custody) {
+      tab = open_tab("/")
+      tap(tab, ["No, new here"] + said + ["Not with me", "Not with me"])
+      tap(tab, ["Show the card", housing, "Continue"])
+      has_second_card = tab.is_visible(Question.custody.prompt)
+      if has_second_card { tap(tab, [custody, "Continue"]) }
+      is_indoors = tab.is_visible("Let’s finish this indoors.")
+      tap(tab, ["Family pass"])
+      english = pass_without_directions(tab, :english)
+      tap(tab, ["Español"])
+      _ = passes.add((is_indoors, english, pass_without_directions(tab, :spanish)))
+      tab.close()
+      if not has_second_card { break }
+    }
+  }
+
+  // There's one pass for a desk, and one for indoors.
+  expect passes.size == 2
 }

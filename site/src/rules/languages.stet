@@ -95,6 +95,12 @@ pub table paper_in(language: Language, paper: Paper) -> Text {
   :spanish | :release_letter        => "Carta de su propio distrito"
 }
 
+test "every paper has Spanish words of its own" {
+  labels = Paper.all.map(paper => paper_in(:spanish, paper))
+  expect Set.of(labels).size == Paper.all.size
+  expect not Paper.all.any(paper => labels.has(paper.label))
+}
+
 test "every card is translated in full" {
   for question in Question.all.filter(asked => asked.is_delicate) {
     expect prompt_in(:spanish, question) != question.prompt
