@@ -35,6 +35,47 @@ fn remainder(digits: [Digit]) -> Int {
   claim result == remainder_of(digits)
 
   var so_far = 1
-  for digit in digits { so_far = (so_far * base + digit) % modulus }
+  for at, digit in digits {
+    invariant so_far == remainder_of(digits[..at])
+
+    so_far = (so_far * base + digit) % modulus
+  }
+
   so_far
+}
+
+pub spec fn has_one_wrong<T: Equal>(typed: [T], right: [T], at: Int) -> Bool {
+  typed.size == right.size
+    and 0 <= at < right.size
+    and every i in 0..right.size { (typed[i] == right[i]) == (i != at) }
+}
+
+pub spec fn has_two_swapped<T: Equal>(typed: [T], right: [T], at: Int) -> Bool {
+  typed.size == right.size
+    and 0 <= at < right.size - 1
+    and right[at] != right[at + 1]
+    and typed[at] == right[at + 1]
+    and typed[at + 1] == right[at]
+    and every i in 0..right.size { i == at or i == at + 1 or typed[i] == right[i] }
+}
+
+pub proof fn a_slip_is_noticed(typed: [Digit], right: [Digit], at: Int) {
+  require has_one_wrong(typed, right, at) or has_two_swapped(typed, right, at)
+  claim not (is_sound(typed) and is_sound(right))
+
+  prove typed[..at] == right[..at]
+
+  spec end = if has_one_wrong(typed, right, at) { at + 1 } else { at + 2 }
+  prove remainder_of(typed[..end]) != remainder_of(right[..end])
+  remainders_stay_apart(typed, right, end)
+}
+
+proof fn remainders_stay_apart(one: [Digit], other: [Digit], from: Int) {
+  require 0 <= from <= one.size and one.size == other.size
+  require every i in from..one.size { one[i] == other[i] }
+  require remainder_of(one[..from]) != remainder_of(other[..from])
+  decreases one.size - from
+  claim remainder_of(one) != remainder_of(other)
+
+  if from < one.size { remainders_stay_apart(one, other, from + 1) }
 }

@@ -1,7 +1,9 @@
 // The code on a family's pass. It has two characters for the household's spoken answers, two for
 // each child's, and four to check the rest. Passes outlive the page, so don't change this layout.
 import ./answers { Answer, Answers }
-import ./check_digits { Digit, check_size, with_check }
+import ./check_digits {
+  Digit, a_slip_is_noticed, base, check_size, has_one_wrong, has_two_swapped, with_check,
+}
 import ./family { Family }
 import ./questions { Choice, Question }
 
@@ -9,8 +11,25 @@ const alphabet = "23456789ABCDEFGHJKMNPQRSTUVWXYZ"
 const group_size = 4
 
 pub fn code_of(family: Family) -> Text {
+  claim symbols_in(result) == symbols_of(family)
+  claim every byte in result.bytes { byte == '-' or is_legible(byte) }
+  claim result.bytes.count(byte => byte != '-') == 6 + 2 * family.children.size
+
+  in_groups(symbols_of(family))
+}
+
+fn in_groups(symbols: [u8]) -> Text {
+  proved require every symbol in symbols { is_legible(symbol) }
+  claim symbols_in(result) == symbols
+  claim every byte in result.bytes { byte == '-' or is_legible(byte) }
+  claim result.bytes.count(byte => byte != '-') == symbols.size
+
   var code = ""
-  for at, symbol in symbols_of(family) {
+  for at, symbol in symbols {
+    invariant symbols_in(code) == symbols[..at]
+    invariant every byte in code.bytes { byte == '-' or is_legible(byte) }
+    invariant code.bytes.count(byte => byte != '-') == at
+
     if at > 0 and at % group_size == 0 { code.push('-') }
     code.push(symbol)
   }
@@ -18,13 +37,29 @@ pub fn code_of(family: Family) -> Text {
   code
 }
 
+spec fn is_legible(byte: u8) -> Bool {
+  byte is '0'..='9' | 'A'..='Z' and byte is not '0' | 'O' | '1' | 'I' | 'L'
+}
+
 // This is none unless the text is some family's code, apart from its case, spaces and dashes.
 pub fn family_in(typed: Str) -> Family? {
+  claim if result is some(family) { symbols_in(typed) == symbols_of(family) }
+
+  // No text can put in a card's answer, or a name.
+  claim if result is some(family) {
+    every position, child in family.children {
+      child.name == ""
+        and child.number == position + 1
+        and not family.answers_for(position).has(:housing)
+        and not family.answers_for(position).has(:custody)
+    }
+  }
+
   symbols = symbols_in(typed)
   if symbols.size < 4 + check_size { return none }
 
   // Any text gives some family, so what decides is whether this is that family's code.
-  family = unpacked(symbols.map(symbol => alphabet.find(symbol) else 0))
+  family = unpacked(digits_in(symbols))
   if symbols_of(family) == symbols { family } else { none }
 }
 
@@ -44,7 +79,13 @@ fn symbols_in(typed: [u8]) -> List<u8> {
   typed.filter(byte => byte != '-' and not byte.is_space()).map(byte => byte.upper_ascii())
 }
 
+fn digits_in(symbols: [u8]) -> List<Int> { symbols.map(symbol => alphabet.find(symbol) else 0) }
+
 fn symbols_of(family: Family) -> List<u8> {
+  claim result.size == 6 + 2 * family.children.size
+  claim every symbol in result { is_legible(symbol) }
+  claim every at, digit in with_check(packed(family)) { result[at] == alphabet[digit] }
+
   with_check(packed(family)).map(digit => alphabet[digit])
 }
 
@@ -64,6 +105,8 @@ fn digit_at(family: Family, at: Int) -> Digit {
 }
 
 fn unpacked(digits: [Int]) -> Family {
+  require digits.size >= 4 + check_size
+
   household = with_rank(with_pair(Answers(), :area, :employer, digits[0]), :bill, digits[1])
   child_count = (digits.size - check_size) / 2 - 1
   Family.restored(household, List.filled_by(child_count, child => own_answers(digits, child)))
@@ -99,9 +142,71 @@ table choice_rank(choice: Choice) -> Int {
 }
 
 fn with_rank(answers: Answers, question: Question, wanted: Int) -> Answers {
+  claim every other: Question { other == question or result.get(other) == answers.get(other) }
+  claim if not question.is_delicate and not answers.has(question) {
+    every told: Answers {
+      if rank(told.get(question)) == wanted { result.get(question) == told.get(question) }
+    }
+  }
+
   if wanted == 1 { return answers.plus(:dont_know(question)) }
   if wanted == 2 { return answers.plus(:rather_not_say(question)) }
   choice =
     question.choices().first_where(choice => choice_rank(choice) == wanted) else return answers
   answers.plus(:chose(choice))
+}
+
+// Whether two families have as many children, who have said the same aloud, in the same order.
+pub spec fn said_the_same(one: Family, other: Family) -> Bool {
+  one.children.size == other.children.size and every child in 0..one.children.size {
+    every question: Question {
+      question.is_delicate
+        or one.answers_for(child).get(question) == other.answers_for(child).get(question)
+    }
+  }
+}
+
+pub proof fn the_code_depends_only_on_what_was_said(one: Family, other: Family) {
+  require said_the_same(one, other)
+  claim symbols_of(one) == symbols_of(other)
+  claim code_of(one) == code_of(other)
+
+  prove every at in 0..2 + 2 * one.children.size { digit_at(one, at) == digit_at(other, at) }
+  prove identical(packed(one), packed(other))
+  prove identical(symbols_of(one), symbols_of(other))
+}
+
+pub proof fn a_code_brings_back_what_was_said(family: Family, typed: Str) {
+  require symbols_in(typed) == symbols_in(code_of(family))
+  claim family_in(typed) is some(restored) and said_the_same(restored, family)
+
+  spec digits = digits_in(symbols_in(typed))
+  prove every digit in 0..base { alphabet.find(alphabet[digit]) == some(digit) }
+  prove digits.size == 6 + 2 * family.children.size
+  prove every at in 0..2 + 2 * family.children.size { digits[at] == digit_at(family, at) }
+  unpacking_undoes_packing(family, digits)
+  the_code_depends_only_on_what_was_said(unpacked(digits), family)
+}
+
+proof fn unpacking_undoes_packing(family: Family, digits: [Int]) {
+  require digits.size == 6 + 2 * family.children.size and digits.size <= Size.max_items()
+  require every at in 0..2 + 2 * family.children.size { digits[at] == digit_at(family, at) }
+  claim said_the_same(unpacked(digits), family)
+}
+
+pub proof fn a_slip_is_refused(family: Family, typed: Str, at: Int) {
+  spec right = symbols_in(code_of(family))
+
+  require has_one_wrong(symbols_in(typed), right, at)
+    or has_two_swapped(symbols_in(typed), right, at)
+
+  claim family_in(typed) is none
+
+  prove every one in 0..base {
+    every other in 0..base { (alphabet[one] == alphabet[other]) == (one == other) }
+  }
+
+  if family_in(typed) is some(other) {
+    a_slip_is_noticed(with_check(packed(other)), with_check(packed(family)), at)
+  }
 }

@@ -22,6 +22,12 @@ pub fn Family.new() -> Family {
 // The children are unnamed, and numbered from 1.
 pub fn Family.restored(household: Answers, own: [Answers]) -> Family {
   require own.size >= 1
+  claim result.children.size == own.size
+  claim every position, child in result.children {
+    child.name == ""
+      and child.number == position + 1
+      and result.answers_for(position) == combined(household, own[position])
+  }
 
   Family {
     household,

@@ -2,7 +2,7 @@
 // so the page can only read them through `shown`, which has no card's answer.
 import ./admissions_key { Step, next_step }
 import ./answers { Answer, Answers, same_answers }
-import ./code { code_of, family_in }
+import ./code { code_of, family_in, the_code_depends_only_on_what_was_said }
 import ./family { Family, differ_only_in_taps }
 import ./languages { Language }
 import ./plan { Standing, standings }
@@ -304,5 +304,6 @@ pub proof fn a_cards_answer_shows_only_in_the_steps(one: Tablet, other: Tablet, 
   same_answers(my_answers.spoken(), their_answers.spoken())
   prove mine.spoken == theirs.spoken
   prove mine.routes == theirs.routes
+  the_code_depends_only_on_what_was_said(one.family, other.family)
   same_answers(one.family.answers_for(child).spoken(), other.family.answers_for(child).spoken())
 }
