@@ -35,11 +35,7 @@ fn remainder(digits: [Digit]) -> Int {
   claim result == remainder_of(digits)
 
   var so_far = 1
-  for at, digit in digits {
-    invariant so_far == remainder_of(digits[..at])
-
-    so_far = (so_far * base + digit) % modulus
-  }
+  for digit in digits { so_far = (so_far * base + digit) % modulus }
 
   so_far
 }
@@ -65,6 +61,7 @@ pub proof fn a_slip_is_noticed(typed: [Digit], right: [Digit], at: Int) {
 
   prove typed[..at] == right[..at]
 
+  // The remainders differ just after the slip, and the same digits can't bring them together again.
   spec end = if has_one_wrong(typed, right, at) { at + 1 } else { at + 2 }
   prove remainder_of(typed[..end]) != remainder_of(right[..end])
   remainders_stay_apart(typed, right, end)

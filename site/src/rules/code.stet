@@ -26,10 +26,6 @@ fn in_groups(symbols: [u8]) -> Text {
 
   var code = ""
   for at, symbol in symbols {
-    invariant symbols_in(code) == symbols[..at]
-    invariant every byte in code.bytes { byte == '-' or is_legible(byte) }
-    invariant code.bytes.count(byte => byte != '-') == at
-
     if at > 0 and at % group_size == 0 { code.push('-') }
     code.push(symbol)
   }
@@ -172,8 +168,6 @@ pub proof fn the_code_depends_only_on_what_was_said(one: Family, other: Family) 
   claim code_of(one) == code_of(other)
 
   prove every at in 0..2 + 2 * one.children.size { digit_at(one, at) == digit_at(other, at) }
-  prove identical(packed(one), packed(other))
-  prove identical(symbols_of(one), symbols_of(other))
 }
 
 pub proof fn a_code_brings_back_what_was_said(family: Family, typed: Str) {
@@ -181,9 +175,6 @@ pub proof fn a_code_brings_back_what_was_said(family: Family, typed: Str) {
   claim family_in(typed) is some(restored) and said_the_same(restored, family)
 
   spec digits = digits_in(symbols_in(typed))
-  prove every digit in 0..base { alphabet.find(alphabet[digit]) == some(digit) }
-  prove digits.size == 6 + 2 * family.children.size
-  prove every at in 0..2 + 2 * family.children.size { digits[at] == digit_at(family, at) }
   unpacking_undoes_packing(family, digits)
   the_code_depends_only_on_what_was_said(unpacked(digits), family)
 }
