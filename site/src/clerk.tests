@@ -56,7 +56,15 @@ pub fn household_notes(tab: BrowserTab) -> List<Text> { tab.texts(css(".househol
 
 pub fn pass_stops(tab: BrowserTab) -> List<Text> { tab.texts(css(".stops h3, .stops p")) }
 
-pub fn pass_checklist(tab: BrowserTab) -> List<Text> { tab.texts(css(".checklist :is(h3, li, p)")) }
+pub fn pass_checklist(tab: BrowserTab) -> List<Text> {
+  tab.texts(css(".checklist :is(h3, li), .checklist > p"))
+}
+
+pub const go_anyway = "Missing something? Go anyway."
+
+pub fn times_on_screen(tab: BrowserTab, words: Str) -> Int {
+  tab.screen().split_text(words).list().size - 1
+}
 
 pub fn pass_code(tab: BrowserTab) -> Text { tab.texts(css(".code strong")).join(" | ") }
 

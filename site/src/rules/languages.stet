@@ -32,6 +32,7 @@ pub table Phrase  | english: Str                         | spanish: Str {
   checklist       | "Have ready"                         | "Tenga a mano"
   whole_household | "Household"                          | "Hogar"
   any_papers      | "Bring whatever papers you have"     | "Traiga los documentos que tenga"
+  go_anyway       | "Missing something? Go anyway."      | "¿Le falta algo? Vaya de todos modos."
   code            | "Your code"                          | "Su código"
   print           | "Print"                              | "Imprimir"
   close_pass      | "Close"                              | "Cerrar"

@@ -56,6 +56,8 @@ ol, ul { padding: 0; list-style: none }
 .stops strong { color: var(--primary-text); white-space: nowrap }
 
 .checklist { grid-area: checklist }
+hgroup { display: flex; flex-wrap: wrap; align-items: baseline; gap: 0 1rem }
+hgroup p { color: inherit; font-size: 1rem }
 label { display: flex; align-items: start; gap: 0.5rem; margin: 0; padding-block: 1px; font: inherit }
 input { flex: none; width: 1rem; height: 1rem; margin: 0.1rem 0 0; border-color: currentColor; border-radius: 3px }
 

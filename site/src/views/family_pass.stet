@@ -63,7 +63,10 @@ view Checklist() {
   live checklist = checklist_for(visit.children)
 
   <section class="checklist">
-    <h2 class="eyebrow">{words(:checklist)}</h2>
+    <hgroup>
+      <h2 class="eyebrow">{words(:checklist)}</h2>
+      if visit.children.any(child => child.step is :go_to_desk(_)) { <p>{words(:go_anyway)}</p> }
+    </hgroup>
     if not @checklist.household.is_empty() {
       <h3>{words(:whole_household)}</h3>
       <Boxes papers={@checklist.household}/>

@@ -1,7 +1,7 @@
 import test_tabs { css, open_tab, role, wait }
 import ../clerk {
-  ana_ben_and_cy, answer_cards, heading, new_kindergartner, pass_checklist, pass_code, pass_stops,
-  tap,
+  ana_ben_and_cy, answer_cards, go_anyway, heading, new_kindergartner, pass_checklist, pass_code,
+  pass_stops, tap, times_on_screen,
 }
 
 with test_tabs
@@ -69,6 +69,18 @@ test "the pass is offered only while every child has somewhere to go, and indoor
     "Child 2", "Bring whatever papers you have",
   ]
   expect tab.count(role(:checkbox)) == 2
+}
+
+test "the pass says once to go anyway, in its own language, if any child has a desk" {
+  (desk, indoors) = ("Yes, returning", "Don’t know")
+  (first, second, times) =
+    each((desk, desk, 1), (desk, indoors, 1), (indoors, desk, 1), (indoors, indoors, 0))
+  spanish = "¿Le falta algo? Vaya de todos modos."
+  tab = open_tab("/")
+  tap(tab, [first, "Add a sibling", second, "Family pass"])
+  expect (times_on_screen(tab, go_anyway), times_on_screen(tab, spanish)) == (times, 0)
+  tap(tab, ["Español"])
+  expect (times_on_screen(tab, go_anyway), times_on_screen(tab, spanish)) == (0, times)
 }
 
 test "Close and Escape return to where the clerk was" {
