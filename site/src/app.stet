@@ -6,6 +6,7 @@ import ./views/branch { Branch }
 import ./views/card { ParentsSide, TurnTheTablet }
 import ./views/family_pass { FamilyPass }
 import ./views/family_plan { FamilyPlan }
+import ./views/last_answer { LastAnswer }
 import ./views/notes { Notes }
 import ./views/outcome { GoIndoors, GoToDesk }
 import ./views/question { SpokenQuestion }
@@ -42,6 +43,7 @@ view ClerksSide() {
       </tabs.Panel>
     </main>
     if not visit.shows_everyone {
+      <LastAnswer class="last-answer"/>
       <Branch class="branch"/>
       <Notes class="notes"/>
     }

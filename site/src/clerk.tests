@@ -50,6 +50,12 @@ pub fn forms_own_paper(tab: BrowserTab) -> Text? {
 pub const address_line = "Lease or bill, or else any mail with your name on it"
 pub const child_line = "Birth certificate, or else any official paper that names the child"
 
+pub fn last_line(tab: BrowserTab) -> Text { tab.texts(css(".last-answer p")).join(" | ") }
+
+pub fn has_no_line(tab: BrowserTab) -> Bool {
+  times_on_screen(tab, "Last answer") == 0 and not tab.is_visible("Take back")
+}
+
 pub fn own_notes(tab: BrowserTab) -> List<Text> { tab.texts(css(".own .note")) }
 
 pub fn household_notes(tab: BrowserTab) -> List<Text> { tab.texts(css(".household .note")) }

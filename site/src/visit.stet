@@ -22,6 +22,7 @@ pub live shows_pass = @shown.shows_pass
 pub live card = @shown.card
 pub live language = @shown.language
 pub live reopened = @shown.reopened
+pub live last_answer = @shown.last_answer
 
 pub live children = @shown.children
 pub live code = @shown.code
@@ -60,6 +61,10 @@ pub fn answer_aloud(answer: Answer) {
   claim take_tap returned false or Tablet.answer_aloud(answer: answer) called
 
   if take_tap() { @state.answer_aloud(answer) }
+}
+
+pub fn take_back() {
+  if take_tap() { @state.take_back() }
 }
 
 // Returns false, and changes nothing, unless the text is a good code.

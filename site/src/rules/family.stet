@@ -97,6 +97,14 @@ pub fn Family.erase(edit self, child: Int, erased: Question) {
   }
 }
 
+// Every answer goes back to what it was in `earlier`. The names stay as they are now.
+pub fn Family.put_back(edit self, earlier: Family) {
+  require earlier.children.size == @children.size
+
+  @household = earlier.household
+  for position, edit child in @children { child.own = earlier.children[position].own }
+}
+
 pub fn Family.add_sibling(edit self) {
   spec sibling = old @children.size
   claim @children.size == sibling + 1

@@ -14,6 +14,9 @@ pub type Card = asking(Question, List<Choice>) | answered
 
 pub type Tab = child(position: Int) | everyone
 
+// A spoken answer, and the family as it was just before that was tapped.
+type LastTap { answer: Answer, before: Family }
+
 pub type Tablet {
   family: Family,
   // The position of the child who is being asked about.
@@ -24,6 +27,9 @@ pub type Tablet {
   language: Language = :english,
   // A spoken question whose answer the clerk has gone back to.
   reopened: Question? = none,
+  // A card leaves this alone. If it didn't, the line that's drawn from it would show that a card
+  // had come up, and a sibling's custody card only does after certain answers about housing.
+  last_tap: LastTap? = none,
 }
   claim 0 <= @current < @family.children.size
   claim if @reopened is some(question) { not question.is_delicate }
@@ -50,6 +56,8 @@ fn Tablet.step(self) -> Step {
   next_step(@family.answers_for(@current))
 }
 
+fn Tablet.last_answer(self) -> Answer? { @last_tap?.answer }
+
 // All that a view can draw from.
 pub data Shown {
   tab: Tab,
@@ -57,6 +65,7 @@ pub data Shown {
   card: Card?,
   language: Language,
   reopened: Question?,
+  last_answer: Answer?,
   is_begun: Bool,
   children: List<Standing>,
   code: Text,
@@ -98,6 +107,7 @@ pub fn Tablet.shown(self) -> Shown {
     card: @card,
     language: @language,
     reopened: @reopened,
+    last_answer: @last_answer(),
     is_begun: @family != Family(),
     children: standings(@family),
     code: code_of(@family),
@@ -143,7 +153,14 @@ pub fn Tablet.answer_aloud(edit self, answer: Answer) {
   claim @reopened is none
 
   @back_to_the_key()
+  @last_tap = LastTap { answer, before: @family }
   @family.record(@current, answer)
+}
+
+pub fn Tablet.take_back(edit self) {
+  last = @last_tap else panic("there's an answer to take back")
+  @back_to_the_key()
+  @family.put_back(last.before)
 }
 
 pub fn Tablet.answer_card(edit self, answer: Answer) {
@@ -176,9 +193,9 @@ pub fn Tablet.erase(edit self, question: Question) {
 
 pub fn Tablet.reopen(edit self, question: Question) {
   require not question.is_delicate
-  claim identical(self, Tablet { ..old self, card: none, reopened: question })
+  claim identical(self, Tablet { ..old self, card: none, reopened: question, last_tap: none })
 
-  @card = none
+  @back_to_the_key()
   @reopened = question
 }
 
@@ -277,6 +294,7 @@ pub fn Tablet.remove_child(edit self) {
 fn Tablet.back_to_the_key(edit self) {
   @card = none
   @reopened = none
+  @last_tap = none
 }
 
 // Which cards were answered, and how, reaches the views only through each child's next step. This
@@ -291,6 +309,7 @@ pub proof fn a_cards_answer_shows_only_in_the_steps(one: Tablet, other: Tablet, 
     and one.shows_pass == other.shows_pass
     and one.language == other.language
     and one.reopened == other.reopened
+    and one.last_answer() == other.last_answer()
   require 0 <= child < one.family.children.size
 
   spec mine = one.shown()

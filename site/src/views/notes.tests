@@ -58,12 +58,15 @@ test "every reply can be erased, and its card then comes up again" {
   expect tab.is_visible("Where is your family staying at the moment?")
 }
 
-test "erasing a card that never came up changes nothing" {
+// If the line stayed, it would show that this card hadn't come up.
+test "erasing a card that never came up only takes away the last answer's line" {
   tab = with_no_papers()
   answer_cards(tab, [:temporary_home])
-  before = tab.texts(css("body"))
+  before = tab.texts(css("body"))[0]
+  line = "Last answer (Birth certificate): Not with me Take back "
+  expect before.contains(line)
   tap(tab, ["Quiet questions Hidden", "Erase the answer about Child 1"])
-  expect tab.texts(css("body")) == before
+  expect tab.texts(css("body")) == [before.replace(line, "")]
 }
 
 test "a sibling's notes offer the household's card once it bears on the sibling" {

@@ -6,7 +6,7 @@
   background: #d9e5bf;
 }
 
-svg { width: 100%; max-height: max(15rem, 40vh) }
+svg { width: 100%; max-height: max(15rem, 37vh) }
 text { fill: #44524a; font-weight: 700; text-anchor: middle; dominant-baseline: central }
 
 .paving { fill: none; stroke: #f7f0dc; stroke-width: 22; stroke-linecap: round }

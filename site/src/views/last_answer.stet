@@ -1,0 +1,13 @@
+// The answer that was just tapped, for a clerk on the move to check, and take back if it's a slip.
+import icons { Icon }
+import ../rules/questions { topic }
+import ../visit
+
+pub view LastAnswer(...div) {
+  <div ...>
+    if visit.last_answer is some(answer) {
+      <p>"Last answer ({topic(answer.question())}): " <strong>{answer.label()}</strong></p>
+      <button on.click={visit.take_back()}><Icon name={icons.undo_2}/>"Take back"</button>
+    }
+  </div>
+}
