@@ -1,14 +1,20 @@
 // Any tap may put a reply under the finger. This double-taps every button on each kind of screen.
 import test_tabs { BrowserTab, css }
-import ./clerk { answer_cards, tap, with_no_papers }
+import ./clerk { answer_cards, heading, last_line, new_kindergartner, tap, with_no_papers }
 
 with test_tabs
 
-// The first child's next step is a card, and the second child's is a spoken question.
-fn two_unfinished_children(then: [Str]) -> BrowserTab {
+fn after_the_housing_card(then: [Str]) -> BrowserTab {
   tab = with_no_papers()
   answer_cards(tab, [:own_home])
-  tap(tab, ["Close without answering", "Add a sibling"])
+  tap(tab, ["Close without answering"])
+  tap(tab, then)
+  tab
+}
+
+// The first child's next step is a card, and the second child's is a spoken question.
+fn two_unfinished_children(then: [Str]) -> BrowserTab {
+  tab = after_the_housing_card(["Add a sibling"])
   tap(tab, then)
   tab
 }
@@ -48,4 +54,46 @@ test "the second half of a double tap is never an answer, whatever the first hal
   }
 
   expect second_taps > 0
+}
+
+test "the second half of a double tap takes nothing back, whatever the first half hit" {
+  set_time_limit(5m)
+  card: List<Str> = ["Birth certificate Not with me", "Don’t know", "Show the card"]
+  result: List<Str> = ["Birth certificate Not with me", "Yes, it’s here"]
+  sibling: List<Str> = ["Add a sibling", "No, new here"]
+  way: List<Str> = each(
+    sibling,
+    sibling + ["Next family"],
+    sibling + ["Remove Child 2"],
+    ["Starting Kindergarten"],
+    card,
+    card + ["Don’t know"],
+    result + ["Family pass"],
+    result + ["Quiet questions Hidden"],
+  )
+  untouched = after_the_housing_card(way)
+  buttons = within_reach(untouched, "button")
+  var second_taps = 0
+  for label in untouched.texts(css(buttons)) {
+    tab = after_the_housing_card(way)
+    tab.click(css(buttons, text: label))
+    is_uncovered = tab.count(css("dialog")) == 0 and tab.screen() != untouched.screen()
+    if is_uncovered and tab.is_visible("Take back") {
+      before = tab.screen()
+      tab.click("Take back")
+      expect (label, tab.screen()) == (label, before)
+      second_taps += 1
+    }
+
+    tab.close()
+  }
+
+  expect second_taps > 0
+}
+
+test "a double tap on Take back doesn't answer the question that it brings back" {
+  tab = new_kindergartner()
+  tab.click("Take back")
+  tab.click("Pre-K")
+  expect heading(tab) == "Which grade is this child starting?" and last_line(tab) == ""
 }

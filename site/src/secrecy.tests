@@ -166,6 +166,19 @@ test "no tap shows in a dialog, or while the clerk corrects an answer" {
   ])
 }
 
+// The sibling gets a card after one answer about housing and not after the other, and the first
+// child gets one card or two.
+test "no tap shows in the last answer's line, or once that answer is taken back" {
+  set_time_limit(5m)
+  then: List<Str> = each(
+    ["Not with me"],
+    ["Yes, it’s here", "Add a sibling", "No, new here", "Not with me"],
+  )
+  expect_no_tap_shows(
+    ["No, new here", "Elsewhere in Millbrook", "Not with me"] + then + ["Take back"]
+  )
+}
+
 // The pass as it reads in one language, apart from the desk, the form and that form's own paper.
 fn pass_without_directions(tab: BrowserTab, language: Language) -> Text {
   var text = transcript(tab)

@@ -1,8 +1,9 @@
-import test_tabs { BrowserTab, css, open_tab }
+import test_tabs { BrowserTab, css, open_tab, wait }
 import ../clerk {
-  directions, go_anyway, has_no_line, heading, household_notes, last_line, new_kindergartner,
-  own_notes, pass_code, tap, times_on_screen,
+  answer_cards, directions, go_anyway, has_no_line, heading, household_notes, last_line,
+  new_kindergartner, own_notes, pass_code, tap, times_on_screen, with_no_papers,
 }
+import ../onlooker { transcript }
 
 with test_tabs
 
@@ -122,4 +123,93 @@ test "entering a code brings up no line" {
   tap(tab, ["Use this code"])
   expect tab.texts(css("[aria-selected=true] strong")) == ["Child 1"]
   expect directions(tab) == "Desk 3, beside the sandbox: Form E-33" and has_no_line(tab)
+}
+
+const certificate_line = "Last answer (Birth certificate): Not with me"
+
+// The second child is on screen, and has answered the housing card but not yet the custody card.
+fn between_cards() -> BrowserTab {
+  tab = open_tab("/")
+  tap(tab, ["Yes, returning", "Add a sibling", "No, new here", "Elsewhere in Millbrook"])
+  tap(tab, ["Not with me", "Not with me"])
+  answer_cards(tab, [:own_home])
+  tap(tab, ["Close without answering"])
+  expect last_line(tab) == certificate_line
+  tab
+}
+
+test "the line goes with a change of tab or children, a reopened note or an erased answer" {
+  tab = between_cards()
+  taps: List<Str> = each(
+    ["Child 1 Desk 1"],
+    ["Everyone Family plan"],
+    ["Everyone Family plan", "Child 2 In progress"],
+    ["Add a sibling"],
+    ["Remove Child 2", "Remove"],
+    ["Birth certificate Not with me"],
+    ["Quiet questions Hidden", "Erase the answer about the household"],
+    ["Next family", "Clear and move on"],
+  )
+  tap(tab, taps)
+  expect has_no_line(tab)
+}
+
+test "the line stays, and still works, when the clerk thinks better of any of those" {
+  tab = between_cards()
+  taps: List<Str> = each(
+    ["Child 2 In progress"],
+    ["Remove Child 2", "Cancel"],
+    ["Quiet questions Hidden", "Erase nothing"],
+    ["Next family", "Stay"],
+  )
+  tap(tab, taps)
+  expect last_line(tab) == certificate_line
+  tap(tab, ["Take back"])
+  expect heading(tab) == "Did you bring this child’s birth certificate, with your name on it?"
+}
+
+test "after the cards, Take back goes to before the answer that it names, and they come up again" {
+  tab = new_kindergartner()
+  tap(tab, ["Not with me"])
+  before = transcript(tab)
+  tap(tab, ["Not with me", "Show the card"])
+  expect has_no_line(tab)
+  tap(tab, ["Close without answering"])
+  answer_cards(tab, [:own_home, :foster_carer])
+  expect tab.is_visible("E-12") and last_line(tab) == certificate_line
+
+  // Answering the lease again brings back its line, so that the whole screen can be compared.
+  tap(tab, ["Take back", "Lease or bill Not with me", css("main button", text: "Not with me")])
+  expect transcript(tab) == before
+  tap(tab, ["Not with me"])
+  answer_cards(tab, [:own_home, :guardian])
+  expect tab.is_visible("E-32")
+}
+
+test "Take back keeps what was tapped on a card before that answer" {
+  tab = with_no_papers()
+  answer_cards(tab, [:own_home, :foster_carer])
+  tap(tab, ["Birth certificate Not with me", here])
+  expect tab.is_visible("E-33")
+  tap(tab, ["Take back"])
+  expect directions(tab) == "Desk 1, by the flagpole: Form E-12"
+}
+
+test "a card that's answered with no line on screen brings none" {
+  tab = between_cards()
+  tap(tab, ["Child 1 Desk 1", "Child 2 In progress"])
+  answer_cards(tab, [:parent])
+  expect tab.is_visible("E-41") and has_no_line(tab)
+}
+
+test "the keyboard's focus isn't lost with the button" {
+  tab = finished_kindergartner()
+  tab.press_in("Take back", "enter")
+  expect has_no_line(tab) and tab.is_focused(css("h1"))
+
+  // From one result to another, there's no new heading.
+  wait(visit.fade_time)
+  tap(tab, [here, "Starting Kindergarten", "Pre-K"])
+  tab.press_in("Take back", "enter")
+  expect has_no_line(tab) and tab.is_focused(css(".last-answer"))
 }
