@@ -1,6 +1,6 @@
 // How the pass sits on a screen. test/pass_on_paper.py prints it, and measures its type.
 import test_tabs { BrowserTab, css, open_tab, role, wait }
-import ./clerk { ana_ben_and_cy, answer_cards, heading, tap }
+import ./clerk { ana_ben_and_cy, answer_cards, heading, last_line, tap }
 import ./rules/questions { Choice }
 
 with test_tabs
@@ -65,6 +65,26 @@ test "Family pass leaves room for the longest result and the routes beneath it" 
   for (width, height) in [(1024, 768), (768, 1024)] {
     tab.resize(width, height)
     expect tab.is_visible("Family pass") and tab.bounding_box(css(".tablet")).height <= F64(height)
+  }
+}
+
+test "the longest last answer fits on one line, with the longest result and the fullest notes" {
+  set_time_limit(5m)
+  tab = fullest_family(:longest_lists)
+  longest = "At school, in another language"
+  tap(tab, ["Coming from The Linden zone", "Outside Millbrook", "Rather not say"])
+  tap(tab, ["Coming from Outside Millbrook", "The Linden zone", "Last year {longest}", longest])
+  expect last_line(tab) == "Last answer (Last year): {longest}"
+  expect tab.is_visible("E-23") and tab.count(css(".note")) == 8
+  for (width, height) in [(1024, 768), (768, 1024)] {
+    tab.resize(width, height)
+    expect tab.bounding_box(css(".tablet")).height <= F64(height)
+    expect not tab.overflows_horizontally(css("html"))
+    (line, button) = (tab.bounding_box(css(".last-answer p")), tab.bounding_box("Take back"))
+    expect line.height < 30.0 and button.height >= 44.0 and not line.overlaps(button)
+    for box in tab.bounding_boxes(css("main, .branch, .notes")) {
+      expect not box.overlaps(line) and not box.overlaps(button)
+    }
   }
 }
 

@@ -1,18 +1,32 @@
 // The proofs stop at the views. These tests cover which call each control makes, and what's drawn.
 import test_tabs { BrowserTab, css, open_tab }
-import ./clerk { answer_cards, heading, household_notes, own_notes, tap, with_no_papers }
+import ./clerk { answer_cards, heading, household_notes, last_line, own_notes, tap, with_no_papers }
 import ./onlooker { transcript }
 import ./rules/questions { topic }
 
 with test_tabs
 
 // Each u8 picks one of the buttons that are on screen.
-type Move = reply(u8) | correct(note: u8, reply: u8) | turn_to(u8) | add_sibling | remove_child
+type Move =
+  | reply(u8)
+  | correct(note: u8, reply: u8)
+  | turn_to(u8)
+  | add_sibling
+  | remove_child
+  | take_back
+
 type Moves = List<Move> where it.size <= 8
 
 // The notes that a clerk would keep on paper.
 type Sheet { label: Text, said: Map<Question, Text> = Map() }
-type Notebook { household: Map<Question, Text> = Map(), sheets: List<Sheet>, open: Int = 0 }
+type Entry { question: Question, reply: Text, crossed_out: Text? }
+
+type Notebook {
+  household: Map<Question, Text> = Map(),
+  sheets: List<Sheet>,
+  open: Int = 0,
+  latest: Entry? = none,
+}
 
 fn lines_of(said: Map<Question, Text>) -> List<Text> {
   Question.all.filter_map(question => said.get(question).map(reply => "{topic(question)} {reply}"))
@@ -31,11 +45,15 @@ fn Notebook.reply(edit self, tab: BrowserTab, pick: u8) {
   prompt = heading(tab)
   question = Question.all.first_where(asked => asked.prompt == prompt) else return
   reply = tap_one_of(tab, "main button", pick) else panic("a question has replies")
-  if question is :area | :employer | :bill {
-    @household[question] = reply
-  } else {
-    @sheets[@open].said[question] = reply
-  }
+  @latest = Entry { question, reply, crossed_out: @write(question, reply) }
+}
+
+// Returns what was there before.
+fn Notebook.write(edit self, question: Question, reply: Text?) -> Text? {
+  edit said = if question is :area | :employer | :bill { @household } else { @sheets[@open].said }
+  earlier = said.swap_remove(question)
+  if reply is some(words) { said[question] = words }
+  earlier
 }
 
 fn Notebook.follow(edit self, tab: BrowserTab, move: Move) {
@@ -43,18 +61,25 @@ fn Notebook.follow(edit self, tab: BrowserTab, move: Move) {
     :reply(pick) => @reply(tab, pick)
     :correct(note, pick) => if tap_one_of(tab, ".note", note) is not none { @reply(tab, pick) }
     :turn_to(pick) => {
+      if Int(pick) % @sheets.size != @open { @latest = none }
       @open = Int(pick) % @sheets.size
       tap(tab, [css(".tab strong", text: @sheets[@open].label)])
     }
     :add_sibling => {
       tap(tab, ["Add a sibling"])
+      @latest = none
       @open = @sheets.size
       @sheets.push(Sheet { label: tab.texts(css(".tab strong"))[@open] })
     }
     :remove_child => if @sheets.size > 1 {
       removed = @sheets.remove(@open)
       tap(tab, ["Remove {removed.label}", "Remove"])
+      @latest = none
       @open = max(@open - 1, 0)
+    }
+    :take_back => if @latest.take() is some(entry) {
+      tap(tab, ["Take back"])
+      _ = @write(entry.question, entry.crossed_out)
     }
   }
 }
@@ -63,9 +88,11 @@ fn Notebook.expect_on_screen(self, tab: BrowserTab) {
   expect tab.texts(css("[aria-selected=true] strong")) == [@sheets[@open].label]
   expect own_notes(tab) == lines_of(@sheets[@open].said)
   expect household_notes(tab) == lines_of(@household)
+  line = @latest.map(entry => "Last answer ({topic(entry.question)}): {entry.reply}")
+  expect last_line(tab) == (line else "") and tab.is_visible("Take back") == (line is not none)
 }
 
-test "each child's notes agree with a paper notebook" (moves: Moves) {
+test "each child's notes, and the last answer, agree with a paper notebook" (moves: Moves) {
   set_time_limit(5m)
   tab = open_tab("/")
   var notebook = Notebook { sheets: [Sheet { label: "Child 1" }] }
