@@ -17,6 +17,9 @@ import ./visit
 claim never uses Family.record except [visit.answer_aloud, visit.answer_card]
 claim never uses Family.restored except [visit.enter_code]
 
+// Nothing but Take back brings back an earlier one.
+claim never uses Family.put_back except [visit.take_back]
+
 // Nothing is saved, so a stray Reload or Back would lose the family.
 task ask_before_losing_a_family {
   run while visit.is_begun

@@ -170,10 +170,8 @@ test "no tap shows in a dialog, or while the clerk corrects an answer" {
 // child gets one card or two.
 test "no tap shows in the last answer's line, or once that answer is taken back" {
   set_time_limit(5m)
-  then: List<Str> = each(
-    ["Not with me"],
-    ["Yes, it’s here", "Add a sibling", "No, new here", "Not with me"],
-  )
+  then: List<Str> =
+    each(["Not with me"], ["Yes, it’s here", "Add a sibling", "No, new here", "Not with me"])
   expect_no_tap_shows(
     ["No, new here", "Elsewhere in Millbrook", "Not with me"] + then + ["Take back"]
   )

@@ -64,6 +64,9 @@ pub fn answer_aloud(answer: Answer) {
 }
 
 pub fn take_back() {
+  claim take_tap returned false or Tablet.take_back called
+  claim before Tablet.take_back() { take_tap returned true }
+
   if take_tap() { @state.take_back() }
 }
 

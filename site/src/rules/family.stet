@@ -100,6 +100,12 @@ pub fn Family.erase(edit self, child: Int, erased: Question) {
 // Every answer goes back to what it was in `earlier`. The names stay as they are now.
 pub fn Family.put_back(edit self, earlier: Family) {
   require earlier.children.size == @children.size
+  claim @children.size == old @children.size
+  claim every position, was in old @children {
+    @children[position].name == was.name
+      and @children[position].number == was.number
+      and @answers_for(position) == earlier.answers_for(position)
+  }
 
   @household = earlier.household
   for position, edit child in @children { child.own = earlier.children[position].own }

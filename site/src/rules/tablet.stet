@@ -37,12 +37,31 @@ pub type Tablet {
   claim if @card is some(:asking(question, _)) {
     next_step(@family.answers_for(@current)) == :show_card(question)
   }
+  // The line never has a card's answer, and has the only spoken one that Take back could change.
+  claim if @last_tap is some(last) { is_all_that_was_said_since(last, @family, @current) }
+
+spec fn is_all_that_was_said_since(last: LastTap, now: Family, current: Int) -> Bool {
+  asked = last.answer.question()
+  not asked.is_delicate
+    and now.children.size == last.before.children.size
+    and every child in 0..now.children.size {
+      every question: Question {
+        if question == asked and (child == current or asked.scope is :household) {
+          now.answers_for(child).get(question) == some(last.answer)
+        } else {
+          question.is_delicate
+            or now.answers_for(child).get(question) == last.before.answers_for(child).get(question)
+        }
+      }
+    }
+}
 
 pub fn Tablet.new() -> Tablet {
   claim result.family.children.size == 1 and result.family.children[0].name == ""
   claim every question: Question { result.answer(0, question) is none }
   claim result.tab() == :child(0) and result.language is :english
   claim result.card is none and result.reopened is none and not result.shows_pass
+  claim result.last_tap is none
 
   Tablet { family: Family() }
 }
@@ -92,6 +111,7 @@ pub fn Tablet.shown(self) -> Shown {
   claim if result.step is :ask_aloud(question) { not question.is_delicate }
   claim result.card == @card and result.children == standings(@family)
   claim result.code == code_of(@family)
+  claim result.last_answer == @last_tap?.answer
 
   // The leaves follow the spoken answers, and none shrinks while its route could be the child's.
   claim result.routes == remaining(result.spoken)
@@ -149,21 +169,33 @@ spec fn is_recorded(before: Tablet, after: Tablet, asked: Question, answer: Answ
 }
 
 pub fn Tablet.answer_aloud(edit self, answer: Answer) {
+  require not answer.question().is_delicate
   claim is_recorded(old self, self, answer.question(), answer)
   claim @reopened is none
+  claim @last_tap == some(LastTap { answer, before: old @family })
 
   @back_to_the_key()
   @last_tap = LastTap { answer, before: @family }
   @family.record(@current, answer)
 }
 
+// This also drops what was tapped on a card since that answer.
 pub fn Tablet.take_back(edit self) {
-  last = @last_tap else panic("there's an answer to take back")
+  claim identical(self, Tablet {
+    ..old self,
+    family: @family,
+    card: none,
+    reopened: none,
+    last_tap: none,
+  })
+
+  last = @last_tap else panic("Take back is only offered beside an answer")
   @back_to_the_key()
   @family.put_back(last.before)
 }
 
 pub fn Tablet.answer_card(edit self, answer: Answer) {
+  require answer.question().is_delicate
   claim is_recorded(old self, self, answer.question(), answer)
   claim @card is some(:answered)
   claim identical(self, Tablet { ..old self, family: @family, card: @card })
@@ -186,6 +218,7 @@ pub fn Tablet.enter_code(edit self, typed: Str) -> Bool {
 
 pub fn Tablet.erase(edit self, question: Question) {
   claim is_recorded(old self, self, question, none)
+  claim @last_tap is none
 
   @back_to_the_key()
   @family.erase(@current, question)
@@ -245,6 +278,7 @@ pub fn Tablet.switch_language(edit self) {
 pub fn Tablet.turn_to(edit self, tab: Tab) {
   require if tab is :child(position) { 0 <= position < @family.children.size }
   claim @tab() == tab and @reopened is none and identical(@family, old @family)
+  claim @last_tap is none
 
   @back_to_the_key()
   if tab is :child(position) { @current = position }
@@ -263,6 +297,7 @@ spec fn keeps_every_answer(before: Tablet, after: Tablet) -> Bool {
 pub fn Tablet.rename(edit self, name: Str) {
   claim keeps_every_answer(old self, self)
   claim @current == old @current and @family.children[@current].name == name
+  claim @last_tap == old @last_tap
 
   @card = none
   @family.rename(@current, name)
@@ -272,6 +307,7 @@ pub fn Tablet.add_sibling(edit self) {
   claim @family.children.size == old @family.children.size + 1
   claim @tab() == :child(old @family.children.size)
   claim keeps_every_answer(old self, self)
+  claim @last_tap is none
 
   @back_to_the_key()
   @family.add_sibling()
@@ -286,6 +322,8 @@ pub fn Tablet.remove_child(edit self) {
     if question.scope is :household { @answer(0, question) == (old self).answer(0, question) }
   }
 
+  claim @last_tap is none
+
   removed = @current
   @turn_to(:child(max(removed - 1, 0)))
   @family.remove(removed)
@@ -295,6 +333,29 @@ fn Tablet.back_to_the_key(edit self) {
   @card = none
   @reopened = none
   @last_tap = none
+}
+
+// `later` is the tablet after that tap and anything that leaves its line, such as a name or a card.
+pub proof fn taking_back_undoes_the_tap(before: Tablet, answer: Answer, later: Tablet, child: Int) {
+  require later.last_tap == some(LastTap { answer, before: before.family })
+  require 0 <= child < before.family.children.size
+
+  spec after = taken_back(later)
+  claim after.family.children.size == before.family.children.size
+  claim after.family.answers_for(child) == before.family.answers_for(child)
+  claim after.shown().children[child].step == before.shown().children[child].step
+  claim after.shown().code == before.shown().code
+  claim after.family.children[child].name == later.family.children[child].name
+
+  the_code_depends_only_on_what_was_said(after.family, before.family)
+}
+
+spec fn taken_back(tablet: Tablet) -> Tablet {
+  require tablet.last_tap is not none
+
+  var after = tablet
+  after.take_back()
+  after
 }
 
 // Which cards were answered, and how, reaches the views only through each child's next step. This
