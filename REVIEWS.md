@@ -70,3 +70,55 @@ who knows the key.
   on a keyboard when the child or family changes, and Undo and Redo after Next family.
 - Codes with fancy dashes, typed twice, empty, with one character missing or extra, and of 100,000
   characters. Escape on a card and on the pass, dark mode, the warning on leaving, and storage.
+
+## 2027-01-08, a second review, at 75e8c04
+
+No new bug was found. The one above is still there: `H5YX-52T5-T5MB` brings back three children. This
+review looked where the first didn't, on the released site in Chromium with emulated touch. No real
+tablet or printer was used.
+
+### For the owner to decide
+
+None of these breaks the spec, but each could hurt a family.
+
+1. **A custody card doesn't say which unnamed sibling it's about, and a code leaves them all unnamed.**
+   Ana (Kindergarten) lives with her parent, and Ben (Pre-K) is fostered. Both are new, in the zone,
+   with the lease and no birth certificate. Their pass has Ana on E-33, Ben on E-12, and the code
+   `H5T6-N6QA-CH`. Enter it, and each child goes straight to a card, with no spoken question first.
+   Both cards read "About this child. Who has custody of this child?", with no number or grade, and
+   they cover the tabs. A parent who takes the first for Ben's gets E-12 for Ana and E-31 for Ben, and
+   can't see the answers again to check. Typing the names first puts them on the cards.
+2. **A quick double tap that drifts can still do something.**
+   - Closing the pass can lose Take back. At 768 by 1024, finish a new child in the zone with Grades 1
+     to 5, "At school, in English" and both papers, and open the pass. Touch the middle of Close twice
+     in 0.2 seconds, the second time 30 pixels to the right. That reopens the birth certificate's note,
+     so its question replaces the result, and the "Last answer" line goes. No answer changes.
+   - With the processor slowed twenty times, two touches on "No, new here", 0.2 seconds and 40 pixels
+     apart, also answered the part of town in two tries of six. Slowed up to fifteen times, they never did.
+3. **A photograph of a large family's pass can miss a paper.** README.md says that the pass may scroll.
+   With six children like the one in item 2, at 1024 by 768, the sixth's "Last report card" is below
+   the edge. With 690 pixels of height, as under a browser's toolbar, all of that child's list is.
+   Upright, it all fits.
+
+### Tried, with no fault found
+
+- Other slips in the codes of 75,000 families, worked out from the code's layout: look-alikes misread
+  throughout (5 and S, 2 and Z, and five more pairs), groups swapped, dropped or repeated, and characters
+  swapped across a third. Apart from the ending "22" above, one got through, which is about what chance
+  allows: `P5T3-YVT3-N54N-F3` without its third group. Two wrong characters never do, for up to six children.
+- A three-child visit at seven other tablet sizes, from 600 by 960 to 1280 by 700, and on a phone. No
+  button was covered, and nothing ran off the side. Turning the tablet in the middle of a card, and
+  swiping a card or a pass that has to scroll.
+- Double taps that drift up to 20 pixels in fourteen places, either way up, checked for any effect at
+  all, and not just for an answer. Double taps on Remove and on its dialog never removed two children.
+- A card under a held finger with forced colors, more contrast and reduced motion, and under two
+  fingers. The screen after a card is the same to the pixel, whichever reply was touched. The choices'
+  order varies between loads of the page.
+- Printing passes for four and six children in dark mode, sideways and after scrolling. Four children
+  took one page each time.
+- Losing the network after the page has loaded, the clock going back, and the page being frozen
+  mid-visit. Eighty families in a row added no elements or listeners after the first twenty.
+- Back, with Stay and with Leave. After Leave, Forward brings the family back, and Next family clears it.
+- Escape, three times over, on every dialog. Undo and Redo across siblings' names. Removing the child
+  on whose tab the housing card was answered. Names in the markup and the accessibility tree after
+  Next family.
