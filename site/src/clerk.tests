@@ -74,6 +74,20 @@ pub fn times_on_screen(tab: BrowserTab, words: Str) -> Int {
 
 pub fn pass_code(tab: BrowserTab) -> Text { tab.texts(css(".code strong")).join(" | ") }
 
+pub const code_field = "Code on the pass"
+
+pub fn read_code(tab: BrowserTab) -> Text {
+  tap(tab, ["Family pass"])
+  code = pass_code(tab)
+  tap(tab, ["Close"])
+  code
+}
+
+pub fn try_code(tab: BrowserTab, typed: Str) {
+  tab.type(code_field, typed)
+  tap(tab, ["Use this code"])
+}
+
 // Ana goes to Desk 3, Ben to Desk 2 and Cy to Desk 1.
 pub fn ana_ben_and_cy() -> BrowserTab {
   tab = new_kindergartner()

@@ -1,27 +1,14 @@
 import test_tabs { BrowserTab, css, open_tab, role }
 import ../clerk {
-  ana_ben_and_cy, answer_cards, directions, heading, household_notes, new_kindergartner, own_notes,
-  pass_checklist, pass_code, pass_stops, tap,
+  ana_ben_and_cy, answer_cards, code_field, directions, heading, household_notes, new_kindergartner,
+  own_notes, pass_checklist, pass_code, pass_stops, read_code, tap, try_code,
 }
 import ../onlooker { transcript }
 import ../rules/questions { Choice }
 
 with test_tabs
 
-const field = "Code on the pass"
 const refusal = "That code isn’t right. Check it and try again."
-
-fn read_code(tab: BrowserTab) -> Text {
-  tap(tab, ["Family pass"])
-  code = pass_code(tab)
-  tap(tab, ["Close"])
-  code
-}
-
-fn try_code(tab: BrowserTab, typed: Str) {
-  tab.type(field, typed)
-  tap(tab, ["Use this code"])
-}
 
 fn another_tablet_given(typed: Str) -> BrowserTab {
   tab = open_tab("/", browser: "another tablet")
@@ -63,21 +50,66 @@ test "a wrong or empty code is refused and stays in the field, and Cancel leaves
   for at in 0..code.size {
     wrong = "{code[..at]}{if code[at] == 'X' { "Y" } else { "X" }}{code[at + 1..]}"
     try_code(tab, wrong)
-    expect tab.texts(role(:alert)) == [refusal] and tab.value(field) == wrong
+    expect tab.texts(role(:alert)) == [refusal] and tab.value(code_field) == wrong
   }
 
   tap(tab, ["Cancel"])
   expect transcript(tab) == fresh
   tap(tab, ["Enter a code"])
-  expect tab.value(field) == "" and tab.count(role(:alert)) == 0
+  expect tab.value(code_field) == "" and tab.count(role(:alert)) == 0
+}
+
+fn code_for_the_first(count: Int) -> Text {
+  tab = open_tab("/")
+  tap(tab, ["No, new here", "The Linden zone", "Grades 1 to 5", "At home, or not in school"])
+  tap(tab, ["Yes, it’s here", "Yes, it’s here", "Add a sibling", "Yes, returning"])
+  for _ in 2..count {
+    tap(tab, ["Add a sibling", "No, new here", "Kindergarten", "Yes, it’s here"])
+  }
+
+  read_code(tab)
+}
+
+fn forms_of_each_child(tab: BrowserTab) -> List<Text> {
+  var forms = List<Text>()
+  for label in tab.texts(css(".tab")).filter(text => text.starts_with("Child")) {
+    tap(tab, [label])
+    forms.append(tab.texts(css(".form strong")))
+  }
+
+  forms
+}
+
+fn expect_refusal(tab: BrowserTab, typed: Str) {
+  try_code(tab, typed)
+  expect (typed, tab.texts(role(:alert))) == (typed, [refusal])
+  expect tab.value(code_field) == typed and tab.texts(css(".tab")) == ["Child 1 In progress"]
+}
+
+test "a code that's cut short, or runs on, is refused, but a space or a dash may follow it" {
+  count = each(4, 3)
+  code = code_for_the_first(count)
+  tab = open_tab("/", browser: "another tablet")
+  tap(tab, ["Enter a code"])
+  for size in 0..code.size { expect_refusal(tab, code[..size]) }
+  for extra in ["2", "22", "-22", "Z", "ZZ", "0", "."] { expect_refusal(tab, "{code}{extra}") }
+  try_code(tab, "{code}{each("", " ", "-")}")
+  forms: List<Text> = ["E-13", "E-11", "E-33", "E-33"]
+  expect forms_of_each_child(tab) == forms[..count]
+}
+
+test "a code in the first layout is refused, whether it's whole, cut short or run on" {
+  tab = open_tab("/")
+  tap(tab, ["Enter a code"])
+  expect_refusal(tab, each("H5YX-52T5-T5MB", "H5T5-YM52-TWD3-22", "H5T5-YM52-TWD3"))
 }
 
 test "a refused code can be corrected, and sent with Enter" {
   code = read_code(ana_ben_and_cy())
   tab = another_tablet_given(code[1..])
   expect tab.is_visible(refusal)
-  tab.type(field, code)
-  tab.press_in(field, "enter")
+  tab.type(code_field, code)
+  tab.press_in(code_field, "enter")
   expect heading(tab) == "Desk 3, beside the sandbox"
 }
 
@@ -147,7 +179,7 @@ test "a double tap on Use this code doesn't turn up the card behind the dialog" 
   answer_cards(first, [:own_home])
   tab = open_tab("/", browser: "another tablet")
   tap(tab, ["Enter a code"])
-  tab.type(field, read_code(first))
+  tab.type(code_field, read_code(first))
   tab.click("Use this code")
   tab.click("Show the card")
   expect heading(tab) == "Turn the tablet toward the parent."
@@ -162,12 +194,12 @@ test "the browser's Undo and Redo don't bring back a code that was accepted or c
   tap(tab, ["Yes, returning"])
   code = read_code(tab)
   tap(tab, ["Next family", "Enter a code"])
-  tab.type(field, "{code}X")
+  tab.type(code_field, "{code}X")
   tab.press("backspace")
   ending: List<Str> = each(["Cancel"], ["Use this code", "Next family"])
   tap(tab, ending + ["Enter a code"])
   for keys in ["ctrl+z", "ctrl+z", "ctrl+shift+z", "ctrl+shift+z"] {
-    tab.press_in(field, keys)
-    expect tab.value(field) == ""
+    tab.press_in(code_field, keys)
+    expect tab.value(code_field) == ""
   }
 }
