@@ -201,3 +201,14 @@ pub proof fn a_slip_is_refused(family: Family, typed: Str, at: Int) {
     a_slip_is_noticed(with_check(packed(other)), with_check(packed(family)), at)
   }
 }
+
+// Otherwise a cropped photograph could lose a child, or a stray key could add one.
+pub proof fn a_code_cut_short_or_run_on_is_refused(family: Family, typed: Str) {
+  spec right = symbols_in(code_of(family))
+  spec given = symbols_in(typed)
+
+  require given.size != right.size
+  require every at in 0..min(given.size, right.size) { given[at] == right[at] }
+
+  claim family_in(typed) is none
+}

@@ -84,6 +84,15 @@ test "a wrong, swapped, missing or extra character is refused, as is a code cut 
   }
 }
 
+test "any family's code is refused if it's cut anywhere, or has one or two more" (told: Told) {
+  code = code_of(family_that_told(told))
+  for size in 0..code.size { expect family_in(code[..size]) is none }
+  for first in "{alphabet}0O1IL".chars {
+    expect family_in("{code}{first}") is none
+    for second in "{alphabet}0O1IL".chars { expect family_in("{code}{first}{second}") is none }
+  }
+}
+
 test "a made-up code with the right check can't put in a card's answer" (digits: List<Digit>) {
   symbols = with_check(digits).map(digit => alphabet[digit])
   if family_in(symbols.utf8_lossy()) is some(family) {
