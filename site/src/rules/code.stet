@@ -1,5 +1,6 @@
 // The code on a family's pass. It has two characters for the household's spoken answers, two for
-// each child's, and four to check the rest. Passes outlive the page, so don't change this layout.
+// each child's, one to mark the end of the children, and four to check the rest. Passes outlive the
+// page, so don't change this layout.
 import ./answers { Answer, Answers }
 import ./check_digits {
   Digit, a_slip_is_noticed, base, check_size, has_one_wrong, has_two_swapped, with_check,
@@ -10,10 +11,17 @@ import ./questions { Choice, Question }
 const alphabet = "23456789ABCDEFGHJKMNPQRSTUVWXYZ"
 const group_size = 4
 
+// No child's digit is this high, so no family's code is the start of another's.
+const end_mark = 30
+
+// Codes in the first layout had no end mark, and their second digit was below this. Ours is raised
+// by it, so that none of those can be taken for one of these, even with a wrong ending.
+const layout_offset = 5
+
 pub fn code_of(family: Family) -> Text {
   claim symbols_in(result) == symbols_of(family)
   claim every byte in result.bytes { byte == '-' or is_legible(byte) }
-  claim result.bytes.count(byte => byte != '-') == 6 + 2 * family.children.size
+  claim result.bytes.count(byte => byte != '-') == 7 + 2 * family.children.size
 
   in_groups(symbols_of(family))
 }
@@ -52,7 +60,7 @@ pub fn family_in(typed: Str) -> Family? {
   }
 
   symbols = symbols_in(typed)
-  if symbols.size < 4 + check_size { return none }
+  if symbols.size < 5 + check_size { return none }
 
   // Any text gives some family, so what decides is whether this is that family's code.
   family = unpacked(digits_in(symbols))
@@ -78,7 +86,7 @@ fn symbols_in(typed: [u8]) -> List<u8> {
 fn digits_in(symbols: [u8]) -> List<Int> { symbols.map(symbol => alphabet.find(symbol) else 0) }
 
 fn symbols_of(family: Family) -> List<u8> {
-  claim result.size == 6 + 2 * family.children.size
+  claim result.size == 7 + 2 * family.children.size
   claim every symbol in result { is_legible(symbol) }
   claim every at, digit in with_check(packed(family)) { result[at] == alphabet[digit] }
 
@@ -86,12 +94,16 @@ fn symbols_of(family: Family) -> List<u8> {
 }
 
 fn packed(family: Family) -> List<Digit> {
-  List.filled_by(2 + 2 * family.children.size, at => digit_at(family, at))
+  List.filled_by(3 + 2 * family.children.size, at => digit_at(family, at))
 }
 
 fn digit_at(family: Family, at: Int) -> Digit {
   if at == 0 { return pair(family.answers_for(0), :area, :employer) }
-  if at == 1 { return rank(family.answers_for(0).get(:bill)) }
+  if at == 1 {
+    return layout_offset + rank(family.answers_for(0).get(:bill))
+  }
+
+  if at == 2 + 2 * family.children.size { return end_mark }
   answers = family.answers_for(at / 2 - 1)
   if at % 2 == 0 {
     pair(answers, :grade, :enrolled)
@@ -101,10 +113,11 @@ fn digit_at(family: Family, at: Int) -> Digit {
 }
 
 fn unpacked(digits: [Int]) -> Family {
-  require digits.size >= 4 + check_size
+  require digits.size >= 5 + check_size
 
-  household = with_rank(with_pair(Answers(), :area, :employer, digits[0]), :bill, digits[1])
-  child_count = (digits.size - check_size) / 2 - 1
+  first_two = with_pair(Answers(), :area, :employer, digits[0])
+  household = with_rank(first_two, :bill, digits[1] % layout_offset)
+  child_count = (digits.size - check_size - 3) / 2
   Family.restored(household, List.filled_by(child_count, child => own_answers(digits, child)))
 }
 
@@ -167,7 +180,7 @@ pub proof fn the_code_depends_only_on_what_was_said(one: Family, other: Family) 
   claim symbols_of(one) == symbols_of(other)
   claim code_of(one) == code_of(other)
 
-  prove every at in 0..2 + 2 * one.children.size { digit_at(one, at) == digit_at(other, at) }
+  prove every at in 0..3 + 2 * one.children.size { digit_at(one, at) == digit_at(other, at) }
 }
 
 pub proof fn a_code_brings_back_what_was_said(family: Family, typed: Str) {
@@ -180,7 +193,7 @@ pub proof fn a_code_brings_back_what_was_said(family: Family, typed: Str) {
 }
 
 proof fn unpacking_undoes_packing(family: Family, digits: [Int]) {
-  require digits.size == 6 + 2 * family.children.size and digits.size <= Size.max_items()
+  require digits.size == 7 + 2 * family.children.size and digits.size <= Size.max_items()
   require every at in 0..2 + 2 * family.children.size { digits[at] == digit_at(family, at) }
   claim said_the_same(unpacked(digits), family)
 }
@@ -210,5 +223,23 @@ pub proof fn a_code_cut_short_or_run_on_is_refused(family: Family, typed: Str) {
   require given.size != right.size
   require every at in 0..min(given.size, right.size) { given[at] == right[at] }
 
+  claim family_in(typed) is none
+
+  // Where the shorter code has its end mark, the longer would have a child.
+  if family_in(typed) is some(other) {
+    spec fewer = min(family.children.size, other.children.size)
+    only_the_end_is_marked(family, fewer)
+    only_the_end_is_marked(other, fewer)
+  }
+}
+
+proof fn only_the_end_is_marked(family: Family, child: Int) {
+  require 0 <= child <= family.children.size
+  claim (symbols_of(family)[2 + 2 * child] == 'Z') == (child == family.children.size)
+}
+
+// Every code in the first layout had one of these as its second character.
+pub proof fn a_code_in_the_first_layout_is_refused(typed: Str) {
+  require symbols_in(typed).size >= 2 and symbols_in(typed)[1] is '2'..='6'
   claim family_in(typed) is none
 }

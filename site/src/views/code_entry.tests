@@ -87,15 +87,19 @@ fn expect_refusal(tab: BrowserTab, typed: Str) {
 }
 
 test "a code that's cut short, or runs on, is refused, but a space or a dash may follow it" {
+  set_time_limit(120s)
   count = each(4, 3)
   code = code_for_the_first(count)
   tab = open_tab("/", browser: "another tablet")
   tap(tab, ["Enter a code"])
   for size in 0..code.size { expect_refusal(tab, code[..size]) }
   for extra in ["2", "22", "-22", "Z", "ZZ", "0", "."] { expect_refusal(tab, "{code}{extra}") }
-  try_code(tab, "{code}{each("", " ", "-")}")
   forms: List<Text> = ["E-13", "E-11", "E-33", "E-33"]
-  expect forms_of_each_child(tab) == forms[..count]
+  for extra in ["", " ", "-"] {
+    try_code(tab, "{code}{extra}")
+    expect forms_of_each_child(tab) == forms[..count]
+    tap(tab, ["Next family", "Enter a code"])
+  }
 }
 
 test "a code in the first layout is refused, whether it's whole, cut short or run on" {

@@ -119,7 +119,7 @@ test "holding back can be taken back, even from indoors" {
 test "entering a code brings up no line" {
   tab = open_tab("/")
   tap(tab, ["Enter a code"])
-  tab.type("Code on the pass", "H5T5-YM52-TWD3")
+  tab.type("Code on the pass", "HAT5-YM52-ZZ6A-2")
   tap(tab, ["Use this code"])
   expect tab.texts(css("[aria-selected=true] strong")) == ["Child 1"]
   expect directions(tab) == "Desk 3, beside the sandbox: Form E-33" and has_no_line(tab)
