@@ -1,6 +1,7 @@
 import test_tabs { BrowserTab, css, open_tab }
 import ../clerk {
-  answer_cards, heading, household_notes, new_kindergartner, own_notes, tap, with_no_papers,
+  answer_cards, heading, household_notes, new_kindergartner, own_notes, pass_stops, read_code, tap,
+  try_code, with_no_papers,
 }
 
 with test_tabs
@@ -61,6 +62,26 @@ test "a double tap adds one sibling, who can be removed" {
   expect child_tabs(tab) == ["Maya Desk 3", "Child 2 Desk 2"]
   tap(tab, ["Maya Desk 3", "Remove Maya", "Remove"])
   expect child_tabs(tab) == ["Child 2 Desk 2"] and not tab.is_visible("Remove Child 2")
+}
+
+test "removing a child moves the later numbers down, so the pass and its code agree" {
+  tab = open_tab("/")
+  tab.type(name_field, "Cy")
+  tap(tab, ["Yes, returning", "Add a sibling", "No, new here", "The Linden zone", "Kindergarten"])
+  tap(tab, ["Yes, it’s here", "Yes, it’s here"])
+  tap(tab, ["Add a sibling", "No, new here", "Pre-K", "Yes, it’s here"])
+  tap(tab, ["Cy Desk 1", "Remove Cy", "Remove"])
+  expect child_tabs(tab) == ["Child 1 Desk 3", "Child 2 Desk 3"]
+  if each(false, true) {
+    code = read_code(tab)
+    tap(tab, ["Next family", "Enter a code"])
+    try_code(tab, code)
+  }
+
+  tap(tab, ["Family pass"])
+  expect pass_stops(tab)[1..] == ["Child 1: form E-33", "Child 2: form E-31"]
+  tap(tab, ["Close", "Add a sibling"])
+  expect child_tabs(tab) == ["Child 1 Desk 3", "Child 2 Desk 3", "Child 3 In progress"]
 }
 
 test "the next family finds the page as it was first opened" {
