@@ -1,6 +1,9 @@
 // The proofs stop at the views. These tests cover which call each control makes, and what's drawn.
 import test_tabs { BrowserTab, css, open_tab }
-import ./clerk { answer_cards, heading, household_notes, last_line, own_notes, tap, with_no_papers }
+import ./clerk {
+  answer_cards, heading, household_notes, last_line, own_notes, read_code, tap, try_code,
+  with_no_papers,
+}
 import ./onlooker { transcript }
 import ./rules/questions { topic }
 
@@ -18,7 +21,7 @@ type Move =
 type Moves = List<Move> where it.size <= 8
 
 // The notes that a clerk would keep on paper.
-type Sheet { label: Text, said: Map<Question, Text> = Map() }
+type Sheet { said: Map<Question, Text> = Map() }
 type Entry { question: Question, reply: Text, crossed_out: Text? }
 
 type Notebook {
@@ -31,6 +34,8 @@ type Notebook {
 fn lines_of(said: Map<Question, Text>) -> List<Text> {
   Question.all.filter_map(question => said.get(question).map(reply => "{topic(question)} {reply}"))
 }
+
+fn label_at(position: Int) -> Text { "Child {position + 1}" }
 
 // Returns the text of the match that it tapped, or none if there's no match.
 fn tap_one_of(tab: BrowserTab, selector: Str, pick: u8) -> Text? {
@@ -63,17 +68,17 @@ fn Notebook.follow(edit self, tab: BrowserTab, move: Move) {
     :turn_to(pick) => {
       if Int(pick) % @sheets.size != @open { @latest = none }
       @open = Int(pick) % @sheets.size
-      tap(tab, [css(".tab strong", text: @sheets[@open].label)])
+      tap(tab, [css(".tab strong", text: label_at(@open))])
     }
     :add_sibling => {
       tap(tab, ["Add a sibling"])
       @latest = none
       @open = @sheets.size
-      @sheets.push(Sheet { label: tab.texts(css(".tab strong"))[@open] })
+      @sheets.push(Sheet {})
     }
     :remove_child => if @sheets.size > 1 {
-      removed = @sheets.remove(@open)
-      tap(tab, ["Remove {removed.label}", "Remove"])
+      _ = @sheets.remove(@open)
+      tap(tab, ["Remove {label_at(@open)}", "Remove"])
       @latest = none
       @open = max(@open - 1, 0)
     }
@@ -85,17 +90,21 @@ fn Notebook.follow(edit self, tab: BrowserTab, move: Move) {
 }
 
 fn Notebook.expect_on_screen(self, tab: BrowserTab) {
-  expect tab.texts(css("[aria-selected=true] strong")) == [@sheets[@open].label]
+  expect tab.texts(css("[aria-selected=true] strong")) == [label_at(@open)]
+  expect tab.texts(css(".tab strong")).filter(label => label != "Everyone")
+    == List.filled_by(@sheets.size, position => label_at(position))
   expect own_notes(tab) == lines_of(@sheets[@open].said)
   expect household_notes(tab) == lines_of(@household)
   line = @latest.map(entry => "Last answer ({topic(entry.question)}): {entry.reply}")
   expect last_line(tab) == (line else "") and tab.is_visible("Take back") == (line is not none)
 }
 
-test "each child's notes, and the last answer, agree with a paper notebook" (moves: Moves) {
+test "each child's number and notes, and the last answer, agree with a paper notebook" (
+  moves: Moves,
+) {
   set_time_limit(5m)
   tab = open_tab("/")
-  var notebook = Notebook { sheets: [Sheet { label: "Child 1" }] }
+  var notebook = Notebook { sheets: [Sheet {}] }
 
   // The second child goes indoors at once, and the other two have questions left.
   three_children: List<Move> = [:reply(1), :add_sibling, :reply(2), :add_sibling, :reply(1)]
@@ -123,15 +132,38 @@ test "Next family leaves no word or label behind, whichever screen it's tapped o
 }
 
 test "the browser's Undo and Redo don't bring a name to another family or child" {
+  set_time_limit(120s)
   tab = open_tab("/")
 
   // Only Chromium keeps a field's history, and asking for a layout moves the test there.
   _ = tab.bounding_box("Child’s first name")
   tap(tab, ["Yes, returning"])
+  taps: List<Str> = each(["Next family"], ["Add a sibling"], ["Remove Maya", "Remove"])
+
+  // This sibling takes Maya's place, and so her number.
+  if taps.has("Remove") { tap(tab, ["Add a sibling", "Child 1 Desk 1"]) }
   tab.type("Child’s first name", "Mayas")
   tab.press("backspace")
-  tap(tab, [each("Next family", "Add a sibling")])
-  for keys in ["ctrl+z", "ctrl+z", "ctrl+shift+z", "ctrl+shift+z"] {
+  tap(tab, taps)
+  expect_undo_to_bring_no_name(tab)
+}
+
+test "nor to a child whom a code brings back" {
+  tab = open_tab("/")
+  _ = tab.bounding_box("Child’s first name")
+  tap(tab, ["Yes, returning"])
+  typed = read_code(tab)
+  tap(tab, ["Next family"])
+  tab.type("Child’s first name", "M")
+  tab.press("left")
+  tab.press("delete")
+  tap(tab, ["Enter a code"])
+  try_code(tab, typed)
+  expect_undo_to_bring_no_name(tab)
+}
+
+fn expect_undo_to_bring_no_name(tab: BrowserTab) {
+  for keys in List.filled(4, "ctrl+z") + List.filled(4, "ctrl+shift+z") {
     tab.press_in("Child’s first name", keys)
     expect tab.value("Child’s first name") == ""
   }

@@ -14,6 +14,11 @@ pub fn standings(family: Family) -> List<Standing> {
       and child.spoken == family.answers_for(position).spoken()
   }
 
+  // A child's number is their place among the tabs.
+  claim every position, child in result {
+    child.number == position + 1 and (child.is_named or child.label == "Child {position + 1}")
+  }
+
   List.filled_by(family.children.size, position => standing(family, position))
 }
 

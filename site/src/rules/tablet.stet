@@ -2,7 +2,7 @@
 // so the page can only read them through `shown`, which has no card's answer.
 import ./admissions_key { Step, next_step }
 import ./answers { Answer, Answers, same_answers }
-import ./code { code_of, family_in, the_code_depends_only_on_what_was_said }
+import ./code { a_code_brings_back_what_was_said, code_of, family_in, the_code_depends_only_on_what_was_said }
 import ./family { Family, differ_only_in_taps }
 import ./languages { Language }
 import ./plan { Standing, standings }
@@ -356,6 +356,22 @@ spec fn taken_back(tablet: Tablet) -> Tablet {
   var after = tablet
   after.take_back()
   after
+}
+
+// The paper and the tablet agree: each number on a pass comes back with that child's answers.
+pub proof fn a_code_keeps_each_childs_number(family: Family, child: Int) {
+  require 0 <= child < family.children.size
+
+  spec on_pass = standings(family)[child]
+  claim family_in(code_of(family)) is some(restored)
+    and restored.children.size == family.children.size
+    and standings(restored)[child].number == on_pass.number
+    and standings(restored)[child].spoken == on_pass.spoken
+
+  a_code_brings_back_what_was_said(family, code_of(family))
+  if family_in(code_of(family)) is some(restored) {
+    same_answers(restored.answers_for(child).spoken(), family.answers_for(child).spoken())
+  }
 }
 
 // Which cards were answered, and how, reaches the views only through each child's next step. This
