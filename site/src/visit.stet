@@ -10,8 +10,8 @@ pub const fade_time = 300ms
 var state = Tablet()
 live shown = @state.shown()
 
-// This holds nothing about a family. It only tells one family's children from the next's.
-var families_seen = 0
+// This holds nothing about a family. It goes up whenever a position may pass to another child.
+var turnovers = 0
 
 // The prover takes no claim about a var until it has seen that the var's type has a value.
 pub spec fn some_tablet() -> Tablet { Tablet() }
@@ -29,7 +29,7 @@ pub live code = @shown.code
 pub live is_begun = @shown.is_begun
 pub live is_finished = @children.all(child => child.place() is not none)
 
-pub live child_id = (@families_seen, @shown.child_number)
+pub live child_id = (@turnovers, @shown.position)
 pub live child_name = @shown.child_name
 pub live child_label = @shown.child_label
 pub live step = @shown.step
@@ -71,7 +71,11 @@ pub fn take_back() {
 }
 
 // Returns false, and changes nothing, unless the text is a good code.
-pub fn enter_code(typed: Str) -> Bool { @state.enter_code(with_plain_separators(typed)) }
+pub fn enter_code(typed: Str) -> Bool {
+  is_accepted = @state.enter_code(with_plain_separators(typed))
+  if is_accepted { @turnovers += 1 }
+  is_accepted
+}
 
 pub fn reopen(question: Question) {
   fade_in()
@@ -133,12 +137,15 @@ pub fn add_sibling() {
   if take_tap() { @state.add_sibling() }
 }
 
-pub fn remove_child() { @state.remove_child() }
+pub fn remove_child() {
+  @turnovers += 1
+  @state.remove_child()
+}
 
 pub fn next_family() {
   claim identical(@state, Tablet())
 
   fade_in()
-  @families_seen += 1
+  @turnovers += 1
   @state = Tablet()
 }

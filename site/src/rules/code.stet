@@ -53,7 +53,6 @@ pub fn family_in(typed: Str) -> Family? {
   claim if result is some(family) {
     every position, child in family.children {
       child.name == ""
-        and child.number == position + 1
         and not family.answers_for(position).has(:housing)
         and not family.answers_for(position).has(:custody)
     }

@@ -63,7 +63,8 @@ test "children are numbered from 1, whoever was removed" {
   var family = three_children()
   family.remove(0)
   restored = family_in(code_of(family)) else panic("it's a good code")
-  expect restored.children.map(child => child.label()) == ["Child 1", "Child 2"]
+  expect List.filled_by(restored.children.size, child => restored.label(child))
+    == ["Child 1", "Child 2"]
   expect restored.answers_for(1) == family.answers_for(1)
 }
 

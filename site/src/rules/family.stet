@@ -2,12 +2,7 @@
 import ./answers { Answer, Answers, combined }
 import ./questions { Question }
 
-// The number stands in for a name, and doesn't change when a sibling is removed.
-pub type Child { pub readonly number: Int, pub readonly name: Text = "", own: Answers = Answers() }
-
-pub fn Child.label(self) -> Text {
-  if @name.is_blank() { "Child {@number}" } else { @name.trim() }
-}
+pub type Child { pub readonly name: Text = "", own: Answers = Answers() }
 
 pub type Family { household: Answers, pub readonly children: List<Child> }
   claim @children.size >= 1
@@ -16,31 +11,29 @@ pub fn Family.new() -> Family {
   claim result.children.size == 1 and result.children[0].name == ""
   claim every question: Question { result.answer(0, question) is none }
 
-  Family { household: Answers(), children: [Child { number: 1 }] }
+  Family { household: Answers(), children: [Child {}] }
 }
 
-// The children are unnamed, and numbered from 1.
+// The children are unnamed.
 pub fn Family.restored(household: Answers, own: [Answers]) -> Family {
   require own.size >= 1
   claim result.children.size == own.size
   claim every position, child in result.children {
-    child.name == ""
-      and child.number == position + 1
-      and result.answers_for(position) == combined(household, own[position])
+    child.name == "" and result.answers_for(position) == combined(household, own[position])
   }
 
-  Family {
-    household,
-    children: List.filled_by(own.size, position => Child {
-      number: position + 1,
-      own: own[position],
-    }),
-  }
+  Family { household, children: own.map(answers => Child { own: answers }) }
 }
 
 // Here and below, `child` is a position in `children`.
 pub fn Family.answers_for(self, child: Int) -> Answers {
   combined(@household, @children[child].own)
+}
+
+// A child's number stands in for a name. It's their place in the list, which is all a code keeps.
+pub fn Family.label(self, child: Int) -> Text {
+  name = @children[child].name
+  if name.is_blank() { "Child {child + 1}" } else { name.trim() }
 }
 
 fn Family.answer(self, child: Int, question: Question) -> Answer? {
@@ -54,9 +47,7 @@ spec fn reaches(question: Question, child: Int, other: Int) -> Bool {
 pub fn Family.record(edit self, child: Int, answer: Answer) {
   require 0 <= child < @children.size
   claim @children.size == old @children.size
-  claim every other, was in old @children {
-    @children[other].name == was.name and @children[other].number == was.number
-  }
+  claim every other, was in old @children { @children[other].name == was.name }
 
   claim every other in 0..@children.size {
     every question: Question {
@@ -77,9 +68,7 @@ pub fn Family.record(edit self, child: Int, answer: Answer) {
 pub fn Family.erase(edit self, child: Int, erased: Question) {
   require 0 <= child < @children.size
   claim @children.size == old @children.size
-  claim every other, was in old @children {
-    @children[other].name == was.name and @children[other].number == was.number
-  }
+  claim every other, was in old @children { @children[other].name == was.name }
 
   claim every other in 0..@children.size {
     every question: Question {
@@ -102,9 +91,7 @@ pub fn Family.put_back(edit self, earlier: Family) {
   require earlier.children.size == @children.size
   claim @children.size == old @children.size
   claim every position, was in old @children {
-    @children[position].name == was.name
-      and @children[position].number == was.number
-      and @answers_for(position) == earlier.answers_for(position)
+    @children[position].name == was.name and @answers_for(position) == earlier.answers_for(position)
   }
 
   @household = earlier.household
@@ -120,7 +107,7 @@ pub fn Family.add_sibling(edit self) {
       == if question.scope is :household { @answer(0, question) } else { none }
   }
 
-  @children.push(Child { number: @children[@children.size - 1].number + 1 })
+  @children.push(Child {})
 }
 
 pub fn Family.remove(edit self, child: Int) {
@@ -146,8 +133,7 @@ pub spec fn differ_only_in_taps(one: Family, other: Family) -> Bool {
   look_alike(one.household, other.household)
     and one.children.size == other.children.size
     and every position, child in one.children {
-      child.number == other.children[position].number
-        and child.name == other.children[position].name
+      child.name == other.children[position].name
         and look_alike(child.own, other.children[position].own)
     }
 }

@@ -24,11 +24,11 @@ test "a child's own answer stays with the child, and the household's reaches bot
   expect family.answers_for(1) == choosing([:out_of_town, :kindergarten])
 }
 
-test "children keep their labels when one is removed" {
+test "the later children move down when one is removed, and keep their names" {
   var family = two_children()
   family.add_sibling()
   family.rename(0, " Maya ")
   family.remove(1)
   family.add_sibling()
-  expect family.children.map(child => child.label()) == ["Maya", "Child 3", "Child 4"]
+  expect List.filled_by(3, child => family.label(child)) == ["Maya", "Child 2", "Child 3"]
 }

@@ -9,7 +9,7 @@ pub data Standing { key number: Int, label: Text, is_named: Bool, step: Step, sp
 pub fn standings(family: Family) -> List<Standing> {
   claim result.size == family.children.size
   claim every position, child in result {
-    child.label == family.children[position].label()
+    child.label == family.label(position)
       and child.step == next_step(family.answers_for(position))
       and child.spoken == family.answers_for(position).spoken()
   }
@@ -23,12 +23,11 @@ pub fn standings(family: Family) -> List<Standing> {
 }
 
 fn standing(family: Family, position: Int) -> Standing {
-  child = family.children[position]
   answers = family.answers_for(position)
   Standing {
-    number: child.number,
-    label: child.label(),
-    is_named: not child.name.is_blank(),
+    number: position + 1,
+    label: family.label(position),
+    is_named: not family.children[position].name.is_blank(),
     step: next_step(answers),
     spoken: answers.spoken(),
   }

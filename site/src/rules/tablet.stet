@@ -89,7 +89,7 @@ pub data Shown {
   children: List<Standing>,
   code: Text,
   // The rest is about the child who is being asked about.
-  child_number: Int,
+  position: Int,
   child_name: Text,
   child_label: Text,
   step: Step,
@@ -100,8 +100,9 @@ pub data Shown {
 pub fn Tablet.shown(self) -> Shown {
   // The tab, the name, the notes and the question or result are all the same child's.
   claim if result.tab is :child(position) { position == @current }
+  claim result.position == @current
   claim result.child_name == @family.children[@current].name
-  claim result.child_label == @family.children[@current].label()
+  claim result.child_label == @family.label(@current)
   claim every question: Question {
     result.spoken.get(question)
       == if question.is_delicate { none } else { @answer(@current, question) }
@@ -119,7 +120,6 @@ pub fn Tablet.shown(self) -> Shown {
     if route.is_open(@family.answers_for(@current)) { result.routes.has(route) }
   }
 
-  child = @family.children[@current]
   answers = @family.answers_for(@current)
   Shown {
     tab: @tab(),
@@ -131,9 +131,9 @@ pub fn Tablet.shown(self) -> Shown {
     is_begun: @family != Family(),
     children: standings(@family),
     code: code_of(@family),
-    child_number: child.number,
-    child_name: child.name,
-    child_label: child.label(),
+    position: @current,
+    child_name: @family.children[@current].name,
+    child_label: @family.label(@current),
     step: @step(),
     spoken: answers.spoken(),
     // If a card's answer shrank a route, anyone watching could work out what it was.

@@ -61,7 +61,7 @@ test "a double tap adds one sibling, who can be removed" {
   tap(tab, ["Remove Child 3", "Cancel", "Remove Child 3", "Remove"])
   expect child_tabs(tab) == ["Maya Desk 3", "Child 2 Desk 2"]
   tap(tab, ["Maya Desk 3", "Remove Maya", "Remove"])
-  expect child_tabs(tab) == ["Child 2 Desk 2"] and not tab.is_visible("Remove Child 2")
+  expect child_tabs(tab) == ["Child 1 Desk 2"] and not tab.is_visible("Remove Child 1")
 }
 
 test "removing a child moves the later numbers down, so the pass and its code agree" {
