@@ -1,5 +1,7 @@
-import test_tabs { css, wait }
-import ../clerk { answer_cards, heading, routes_shown, tap, with_no_papers }
+import test_tabs { BrowserTab, css, open_tab, wait }
+import ../clerk {
+  answer_cards, heading, new_kindergartner, read_code, routes_shown, tap, try_code, with_no_papers,
+}
 
 with test_tabs
 
@@ -120,4 +122,49 @@ test "a family's cards stay in Spanish, and the next family's don't" {
   tap(tab, ["Next family", "No, new here", "Elsewhere in Millbrook", "Not with me", "Not with me"])
   tap(tab, ["Show the card"])
   expect tab.is_visible(Question.housing.prompt)
+}
+
+fn subject_line(tab: BrowserTab) -> Text { tab.texts(css("dialog .eyebrow")).join(" | ") }
+
+// Reads the card in English and then in Spanish, and leaves it up in English.
+fn subject_lines(tab: BrowserTab) -> List<Text> {
+  tap(tab, ["Show the card", "Español"])
+  spanish = subject_line(tab)
+  tap(tab, ["English"])
+  [subject_line(tab), spanish]
+}
+
+test "siblings whom a code brings back unnamed get cards that tell them apart" {
+  tab = new_kindergartner()
+  tab.type("Child’s first name", "Ana")
+  tap(tab, ["Yes, it’s here", "Not with me", "Add a sibling", "No, new here", "Pre-K"])
+  tab.type("Child’s first name", "Ben")
+  tap(tab, ["Not with me"])
+  expect subject_lines(tab) == ["About Ben", "Sobre Ben"]
+  tap(tab, [Choice.foster_carer.label, "Continue", "Ana In progress"])
+  expect subject_lines(tab) == ["About Ana", "Sobre Ana"]
+  tap(tab, [Choice.parent.label, "Continue"])
+  code = read_code(tab)
+  tap(tab, ["Next family", "Enter a code"])
+  try_code(tab, code)
+
+  expect subject_lines(tab)
+    == ["About Child 1, starting Kindergarten", "Sobre Menor 1, que empieza kínder"]
+  tap(tab, [Choice.parent.label, "Continue"])
+  expect tab.is_visible("E-33")
+  tap(tab, ["Child 2 In progress"])
+  expect subject_lines(tab)
+    == ["About Child 2, starting Pre-K", "Sobre Menor 2, que empieza prekínder"]
+  tap(tab, [Choice.foster_carer.label, "Continue"])
+  expect tab.is_visible("E-12")
+}
+
+test "an only child's card has no number, and siblings with no grade have just theirs" {
+  tab = open_tab("/")
+  tap(tab, ["No, new here", "Elsewhere in Millbrook", "Yes, it’s here", "Not with me"])
+  expect subject_lines(tab) == ["About this child", "Sobre este menor"]
+  tap(tab, ["Close without answering", "Add a sibling", "No, new here", "Not with me"])
+  expect subject_lines(tab) == ["About Child 2", "Sobre Menor 2"]
+  tap(tab, ["Close without answering", "Child 1 In progress"])
+  expect subject_lines(tab) == ["About Child 1", "Sobre Menor 1"]
 }
