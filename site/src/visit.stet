@@ -29,7 +29,8 @@ pub live code = @shown.code
 pub live is_begun = @shown.is_begun
 pub live is_finished = @children.all(child => child.place() is not none)
 
-pub live child_id = (@turnovers, @shown.position)
+pub live position = @shown.position
+pub live child_id = (@turnovers, @position)
 pub live child_name = @shown.child_name
 pub live child_label = @shown.child_label
 pub live step = @shown.step

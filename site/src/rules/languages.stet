@@ -1,8 +1,9 @@
 // What a parent reads for themselves comes in two languages: the cards, which they can't ask about
 // without being overheard, and the pass that they take away.
 import ./answers { Answer }
+import ./family { Family }
 import ./papers { Paper }
-import ./plan { Place, Standing }
+import ./plan { Place, Standing, standings }
 import ./questions { Question }
 import ./routes { Desk }
 
@@ -61,6 +62,24 @@ pub table label_in(language: Language, answer: Answer) -> Text {
 
 pub fn child_in(language: Language, child: Standing) -> Text {
   if language is :spanish and not child.is_named { "Menor {child.number}" } else { child.label }
+}
+
+// The line at the top of a card, which says whom it's about.
+pub fn about_in(language: Language, question: Question, children: [Standing], position: Int) -> Text {
+  child = children[position]
+  about = language.say(:about)
+  if question.scope is :household { return "{about} {language.say(:household)}" }
+  if child.is_named { return "{about} {child.label}" }
+  "{about} {language.say(:this_child)}"
+}
+
+// A parent who took one sibling's card for another's would get the wrong form for both.
+pub proof fn unnamed_siblings_cards_differ(family: Family, language: Language, one: Int, other: Int) {
+  spec children = standings(family)
+
+  require 0 <= one < other < children.size
+  require not children[one].is_named and not children[other].is_named
+  claim about_in(language, :custody, children, one) != about_in(language, :custody, children, other)
 }
 
 pub table place_in(language: Language, place: Place) -> Text {

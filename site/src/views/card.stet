@@ -2,7 +2,7 @@
 import icons { Icon }
 import widgets/dialog
 import ../rules/answers { Answer }
-import ../rules/languages { label_in, prompt_in }
+import ../rules/languages { about_in, label_in, prompt_in }
 import ../rules/questions { Choice, Question, hint, topic }
 import ../rules/tablet { Card }
 import ../visit
@@ -35,14 +35,9 @@ pub view ParentsSide(card: Card) {
   </dialog.AlertDialog>
 }
 
-fn subject_of(question: Question) -> Text {
-  if question.scope is :household { return words(:household) }
-  if visit.child_name.is_blank() { words(:this_child) } else { visit.child_label }
-}
-
 view Asking(question: Question, choices: [Choice]) {
   <div class="face">
-    <p class="eyebrow">"{words(:about)} {subject_of(question)}"</p>
+    <p class="eyebrow">{about_in(visit.language, question, visit.children, visit.position)}</p>
     <h1 tabindex="-1" autofocus>{prompt_in(visit.language, question)}</h1>
     <p class="muted">"{words(:just_tap)} {words(:may_apply)}"</p>
     <div class="choices">

@@ -168,3 +168,27 @@ test "an only child's card has no number, and siblings with no grade have just t
   tap(tab, ["Close without answering", "Child 1 In progress"])
   expect subject_lines(tab) == ["About Child 1", "Sobre Menor 1"]
 }
+
+test "twins' cards each give the number, and the grade only if one was chosen" {
+  (reply, english, spanish) = each(
+    ("Pre-K", ", starting Pre-K", ", que empieza prekínder"),
+    ("Kindergarten", ", starting Kindergarten", ", que empieza kínder"),
+    ("Grades 1 to 5", ", starting Grades 1 to 5", ", que empieza un grado de 1.º a 5.º"),
+    ("Don’t know", "", ""),
+    ("Rather not say", "", ""),
+  )
+  tab = open_tab("/")
+  tap(tab, ["No, new here", "The Linden zone", reply])
+  is_asked_about_lessons = tab.is_visible(Question.schooling.prompt)
+  lessons: List<Str> = if is_asked_about_lessons { ["At school, in English"] } else { [] }
+  tap(tab, lessons + ["Not with me", "Not with me", "Add a sibling", "No, new here", reply])
+  tap(tab, lessons + ["Not with me"])
+  expect subject_lines(tab) == ["About your household", "Sobre su hogar"]
+  tap(tab, [Choice.own_home.label, "Continue", "Close without answering"])
+  for number in 1..=2 {
+    tap(tab, ["Child {number} In progress"])
+    expect heading(tab) == "Turn the tablet toward the parent."
+    expect subject_lines(tab) == ["About Child {number}{english}", "Sobre Menor {number}{spanish}"]
+    tap(tab, ["Close without answering"])
+  }
+}
