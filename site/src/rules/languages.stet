@@ -70,7 +70,16 @@ pub fn about_in(language: Language, question: Question, children: [Standing], po
   about = language.say(:about)
   if question.scope is :household { return "{about} {language.say(:household)}" }
   if child.is_named { return "{about} {child.label}" }
-  "{about} {language.say(:this_child)}"
+  if children.size == 1 { return "{about} {language.say(:this_child)}" }
+  "{about} {child_in(language, child)}{starting_in(language, child.spoken.get(:grade))}"
+}
+
+table starting_in(language: Language, grade: Answer?) -> Text {
+  :english | some(:chose(choice))        => ", starting {choice.label}"
+  :spanish | some(:chose(:pre_k))        => ", que empieza prekínder"
+  :spanish | some(:chose(:kindergarten)) => ", que empieza kínder"
+  :spanish | some(:chose(:grade_school)) => ", que empieza un grado de 1.º a 5.º"
+  _        | _                           => ""
 }
 
 // A parent who took one sibling's card for another's would get the wrong form for both.
@@ -80,6 +89,11 @@ pub proof fn unnamed_siblings_cards_differ(family: Family, language: Language, o
   require 0 <= one < other < children.size
   require not children[one].is_named and not children[other].is_named
   claim about_in(language, :custody, children, one) != about_in(language, :custody, children, other)
+
+  // Each line has its child's number just after "About Child " or "Sobre Menor ".
+  spec number_at = "About Child ".size
+  number_reads_back_at(about_in(language, :custody, children, one), number_at, one + 1)
+  number_reads_back_at(about_in(language, :custody, children, other), number_at, other + 1)
 }
 
 pub table place_in(language: Language, place: Place) -> Text {

@@ -60,6 +60,9 @@
 .face h1 { font-size: 1.55rem; line-height: 1.2 }
 .face p { margin: 0 }
 
+/* This line is all that tells one sibling's card from another's, so it has to be easy to read. */
+.face .eyebrow { font-size: 1rem; letter-spacing: normal; text-transform: none }
+
 .choices { display: grid; grid-auto-rows: minmax(4.4rem, 1fr); gap: 0.7rem; margin-top: 0.4rem }
 .holding-back { display: grid; grid-template: minmax(3.2rem, auto) / 1fr 1fr; gap: 0.7rem }
 
