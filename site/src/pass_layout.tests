@@ -55,8 +55,51 @@ test "the fullest passes fill a tablet without scrolling, either way up and in e
         == (0.0, 0.0, F64(width), F64(height))
       expect tab.bounding_box(css(".page")).height <= F64(height)
       expect not tab.overflows_horizontally(css("dialog"))
+      expect warnings(tab) == []
     }
   }
+}
+
+// The page measures itself as it draws a frame, so this waits for a few.
+fn warnings(tab: BrowserTab) -> List<Text> {
+  wait(100ms)
+  tab.texts(css(".more-below"))
+}
+
+fn transfers(count: Int) -> BrowserTab {
+  tab = open_tab("/")
+  tap(tab, ["No, new here", "The Linden zone", "Grades 1 to 5", "At school, in English"])
+  tap(tab, ["Yes, it’s here", "Yes, it’s here"])
+  for _ in 1..count {
+    tap(tab, ["Add a sibling", "No, new here", "Grades 1 to 5", "At school, in English"])
+    tap(tab, ["Yes, it’s here"])
+  }
+
+  tab
+}
+
+test "a pass for six says that there's more below, until it's scrolled, turned or printed" {
+  set_time_limit(120s)
+  tab = transfers(6)
+  height = each(768, 690)
+  tab.resize(1024, height)
+  tap(tab, ["Family pass"])
+  expect warnings(tab) == ["More below"]
+  tab.set_printing(true)
+  expect warnings(tab) == []
+  tab.set_printing(false)
+  expect warnings(tab) == ["More below"]
+
+  tab.scroll_by(css("dialog"), 0.0, 1000.0)
+  expect warnings(tab) == []
+  last = css(".checklist ul:last-child li:last-child")
+  expect tab.texts(last) == ["Last report card"]
+  expect tab.bounding_box(last).y + tab.bounding_box(last).height <= F64(height)
+  tab.scroll_by(css("dialog"), 0.0, -1000.0)
+  expect warnings(tab) == ["More below"]
+
+  tab.resize(768, 1024)
+  expect warnings(tab) == [] and tab.bounding_box(css(".page")).height <= 1024.0
 }
 
 test "Family pass leaves room for the longest result and the routes beneath it" {
