@@ -102,6 +102,60 @@ test "a pass for six says that there's more below, until it's scrolled, turned o
   expect warnings(tab) == [] and tab.bounding_box(css(".page")).height <= 1024.0
 }
 
+// How far down the screen the last stop or line of the checklist reaches.
+fn lowest_line(tab: BrowserTab) -> F64 {
+  lines = tab.bounding_boxes(css(".stops li, .checklist :is(h3, li, p)"))
+  lines.map(line => line.y + line.height).max() else panic("a pass has a stop")
+}
+
+fn expect_a_warning_just_if_cut(tab: BrowserTab, warning: Str) {
+  shown = warnings(tab)
+  screen = tab.bounding_box(css("dialog"))
+  if lowest_line(tab) <= screen.height {
+    expect shown == []
+    return
+  }
+
+  expect shown == [warning]
+  box = tab.bounding_box(css(".more-below"))
+  expect 0.0 <= box.x and box.x + box.width <= screen.width
+  expect 0.0 <= box.y and box.y + box.height <= screen.height
+  expect not tab.bounding_boxes(css("button")).any(button => button.overlaps(box))
+}
+
+// The first family's checklist is longer than its stops, and the second's is shorter.
+test "More below shows just while a stop or a line is cut, whatever the screen or the scrolling" {
+  set_time_limit(5m)
+  tab = if each(true, false) { transfers(8) } else { one_indoors_and_one_returning() }
+  tap(tab, ["Family pass"])
+  for width in [1024, 768, 360] {
+    for (language, warning) in [("Español", "Hay más abajo"), ("English", "More below")] {
+      tap(tab, [language])
+      expect_a_warning_just_if_cut(tab, warning)
+      tab.resize(width, 3000)
+      expect_a_warning_just_if_cut(tab, warning)
+      just_enough = lowest_line(tab).ceil().to_int() else panic("it's a number of pixels")
+      for height in [just_enough, just_enough - 1, just_enough - 70] {
+        tab.resize(width, height)
+        expect_a_warning_just_if_cut(tab, warning)
+      }
+
+      for distance in [35.0, 33.0, 3.0, 1000.0, -1000.0] {
+        tab.scroll_by(css("dialog"), 0.0, distance)
+        expect_a_warning_just_if_cut(tab, warning)
+      }
+    }
+  }
+}
+
+fn one_indoors_and_one_returning() -> BrowserTab {
+  tab = open_tab("/")
+  tab.type("Child’s first name", "W".repeat(24))
+  tap(tab, ["Don’t know", "Add a sibling", "Yes, returning"])
+  tab.type("Child’s first name", "W".repeat(24))
+  tab
+}
+
 test "Family pass leaves room for the longest result and the routes beneath it" {
   set_time_limit(5m)
   tab = fullest_family(:longest_lists)
