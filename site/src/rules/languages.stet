@@ -34,6 +34,7 @@ pub table Phrase  | english: Str                         | spanish: Str {
   whole_household | "Household"                          | "Hogar"
   any_papers      | "Bring whatever papers you have"     | "Traiga los documentos que tenga"
   go_anyway       | "Missing something? Go anyway."      | "¿Le falta algo? Vaya de todos modos."
+  more_below      | "More below"                         | "Hay más abajo"
   code            | "Your code"                          | "Su código"
   print           | "Print"                              | "Imprimir"
   close_pass      | "Close"                              | "Cerrar"
@@ -65,7 +66,12 @@ pub fn child_in(language: Language, child: Standing) -> Text {
 }
 
 // The line at the top of a card, which says whom it's about.
-pub fn about_in(language: Language, question: Question, children: [Standing], position: Int) -> Text {
+pub fn about_in(
+  language: Language,
+  question: Question,
+  children: [Standing],
+  position: Int,
+) -> Text {
   child = children[position]
   about = language.say(:about)
   if question.scope is :household { return "{about} {language.say(:household)}" }
@@ -83,11 +89,17 @@ table starting_in(language: Language, grade: Answer?) -> Text {
 }
 
 // A parent who took one sibling's card for another's would get the wrong form for both.
-pub proof fn unnamed_siblings_cards_differ(family: Family, language: Language, one: Int, other: Int) {
+pub proof fn unnamed_siblings_cards_differ(
+  family: Family,
+  language: Language,
+  one: Int,
+  other: Int,
+) {
   spec children = standings(family)
 
   require 0 <= one < other < children.size
   require not children[one].is_named and not children[other].is_named
+
   claim about_in(language, :custody, children, one) != about_in(language, :custody, children, other)
 
   // Each line has its child's number just after "About Child " or "Sobre Menor ".

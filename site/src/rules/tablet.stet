@@ -2,7 +2,9 @@
 // so the page can only read them through `shown`, which has no card's answer.
 import ./admissions_key { Step, next_step }
 import ./answers { Answer, Answers, same_answers }
-import ./code { a_code_brings_back_what_was_said, code_of, family_in, the_code_depends_only_on_what_was_said }
+import ./code {
+  a_code_brings_back_what_was_said, code_of, family_in, the_code_depends_only_on_what_was_said,
+}
 import ./family { Family, differ_only_in_taps }
 import ./languages { Language }
 import ./plan { Standing, standings }

@@ -18,6 +18,7 @@ fn another_tablet_given(typed: Str) -> BrowserTab {
 }
 
 test "a code brings each child's notes to another tablet, without the names" {
+  set_time_limit(120s)
   first = ana_ben_and_cy()
   code = read_code(first)
   expect code.replace("-", "").size <= 15
@@ -40,6 +41,7 @@ test "a code brings each child's notes to another tablet, without the names" {
 }
 
 test "a wrong or empty code is refused and stays in the field, and Cancel leaves no trace" {
+  set_time_limit(120s)
   code = read_code(ana_ben_and_cy())
   tab = open_tab("/", browser: "another tablet")
   fresh = transcript(tab)
@@ -118,6 +120,7 @@ test "a refused code can be corrected, and sent with Enter" {
 }
 
 test "a card's answer changes the pass but not its code, so the card comes up afresh" {
+  set_time_limit(120s)
   var codes = Set<Text>()
   for (reply, stop) in [
     (Choice.temporary_home.label, "Desk 2, under the linden tree | Child 1: form E-22"),

@@ -49,6 +49,9 @@ h3 { margin: 0.6rem 0 0.15rem; font: 700 1.05rem / 1.2 var(--font-sans) }
 p, li, ol, ul { margin: 0 }
 ol, ul { padding: 0; list-style: none }
 
+/* Neither column is stretched, so each ends where its last line does. MoreBelow measures that. */
+.stops, .checklist { align-self: start }
+
 .stops { grid-area: stops }
 .stops li { margin-top: 0.6rem; padding: 0.5rem 0.8rem; border: 1px solid var(--line); border-radius: 14px }
 .stops h3 { margin-top: 0; font: 600 1.35rem / 1.15 var(--font-heading) }
@@ -62,6 +65,20 @@ label { display: flex; align-items: start; gap: 0.5rem; margin: 0; padding-block
 input { flex: none; width: 1rem; height: 1rem; margin: 0.1rem 0 0; border-color: currentColor; border-radius: 3px }
 
 footer { grid-area: buttons; display: flex; flex-wrap: wrap; gap: 0.5rem; margin: 0 }
+
+.more-below {
+  position: fixed;
+  right: 1.5rem;
+  bottom: 0.75rem;
+  display: flex;
+  align-items: center;
+  gap: 0.4rem;
+  padding: 0.5rem 1.2rem;
+  border-radius: 14px;
+  background: var(--primary);
+  color: var(--primary-foreground);
+  font: 700 1.35rem / 1.2 var(--font-sans);
+}
 
 @media screen {
   .family-pass { height: 100dvh }
@@ -80,5 +97,5 @@ footer { grid-area: buttons; display: flex; flex-wrap: wrap; gap: 0.5rem; margin
 @media print {
   .family-pass { background: none }
   .page { padding: 0 }
-  footer { display: none }
+  footer, .more-below { display: none }
 }

@@ -1,5 +1,6 @@
 // What the family takes away, as a photograph or on paper. Like a result, it names no route.
 import icons { Icon }
+import page
 import widgets/dialog
 import ../rules/checklist { checklist_for }
 import ../rules/languages { child_in, paper_in, place_in }
@@ -36,8 +37,31 @@ pub view FamilyPass() {
         <button class="primary" on.click={visit.close_pass()}>{words(:close_pass)}</button>
       </footer>
     </div>
+    <MoreBelow/>
   </dialog.AlertDialog>
 }
+
+// A photograph shows only what's on screen, so it has to show that something was left out.
+view MoreBelow() {
+  var is_cut = false
+
+  fn measure() {
+    edge = bottom_of(".family-pass") else return
+    @is_cut =
+      [".stops", ".checklist"].any(part => bottom_of(part) is some(bottom) and bottom > edge)
+  }
+
+  task follow_the_screen { await page.watch_rect(".family-pass", _ => measure()) }
+  task follow_the_stops { await page.watch_rect(".stops", _ => measure()) }
+  task follow_the_checklist { await page.watch_rect(".checklist", _ => measure()) }
+
+  if @is_cut {
+    <p class="more-below"><Icon name={icons.arrow_down}/>{words(:more_below)}</p>
+  }
+}
+
+// This is none until the element has been drawn.
+fn bottom_of(selector: Str) -> F64? { page.rect(selector).map(box => box.y + box.height) }
 
 view Stop(place: Place) {
   <li>

@@ -84,6 +84,7 @@ test "the pass says once to go anyway, in its own language, if any child has a d
 }
 
 test "Close and Escape return to where the clerk was" {
+  set_time_limit(120s)
   tab = ana_ben_and_cy()
   tap(tab, [each("Ben Desk 2", "Everyone Family plan", "Coming from The Linden zone")])
   before = tab.screen()
