@@ -1,6 +1,8 @@
 // Any tap may put a reply under the finger. This double-taps every button on each kind of screen.
-import test_tabs { BrowserTab, css }
-import ./clerk { answer_cards, heading, last_line, new_kindergartner, tap, with_no_papers }
+import test_tabs { BrowserTab, css, open_tab, wait }
+import ./clerk {
+  answer_cards, directions, heading, last_line, new_kindergartner, tap, with_no_papers,
+}
 
 with test_tabs
 
@@ -96,4 +98,22 @@ test "a double tap on Take back doesn't answer the question that it brings back"
   tab.click("Take back")
   tab.click("Pre-K")
   expect heading(tab) == "Which grade is this child starting?" and last_line(tab) == ""
+}
+
+test "a touch just after the pass closes leaves the result and Take back, and a later one counts" {
+  set_time_limit(120s)
+  tab = open_tab("/")
+  tab.resize(768, 1024)
+  tap(tab, ["No, new here", "The Linden zone", "Grades 1 to 5", "At school, in English"])
+  tap(tab, ["Yes, it’s here", "Yes, it’s here", "Family pass"])
+  note = "Birth certificate Yes, it’s here"
+  tab.tap("Close")
+  wait(200ms)
+  tab.tap(each(note, "Next family"))
+  expect directions(tab) == "Desk 2, under the linden tree: Form E-21"
+  expect last_line(tab) == "Last answer (Birth certificate): Yes, it’s here"
+  expect tab.is_visible("Take back")
+  wait(300ms)
+  tab.tap(note)
+  expect heading(tab) == "Did you bring this child’s birth certificate, with your name on it?"
 }
