@@ -1,8 +1,9 @@
 // Any tap may put a reply under the finger. This double-taps every button on each kind of screen.
 import test_tabs { BrowserTab, css, open_tab, wait }
 import ./clerk {
-  answer_cards, directions, heading, last_line, new_kindergartner, tap, with_no_papers,
+  answer_cards, code_field, directions, heading, last_line, new_kindergartner, tap, with_no_papers,
 }
+import ./rules/questions { Choice }
 
 with test_tabs
 
@@ -116,4 +117,84 @@ test "a touch just after the pass closes leaves the result and Take back, and a 
   wait(300ms)
   tab.tap(note)
   expect heading(tab) == "Did you bring this child’s birth certificate, with your name on it?"
+}
+
+const escape = "the Escape key"
+
+// Tries every button and field that the closing uncovers, at the last moment of the 0.3 seconds.
+fn expect_no_tap_counts_after(tab: BrowserTab, closer: Str) {
+  covered = tab.screen()
+  if closer == escape { tab.press("escape") } else { tab.click(closer) }
+  wait(299ms)
+  uncovered = tab.screen()
+  expect uncovered != covered
+  buttons = within_reach(tab, "button")
+  for label in tab.texts(css(buttons)) {
+    tab.click(css(buttons, text: label))
+    expect (label, tab.screen()) == (label, uncovered)
+  }
+
+  // A tap on the name would bring up the keyboard.
+  is_on_a_card = tab.count(css("dialog")) > 0
+  control = if is_on_a_card { "Español" } else { "Child’s first name" }
+  tab.click(control)
+  expect not tab.is_focused(control)
+  wait(1ms)
+  tab.click(control)
+  expect if is_on_a_card { tab.is_visible("English") } else { tab.is_focused(control) }
+}
+
+test "no tap changes anything for 0.3 seconds after the pass, a card or a dialog closes" {
+  set_time_limit(5m)
+  pass: List<Str> = ["Birth certificate Not with me", "Yes, it’s here", "Family pass"]
+  card: List<Str> = ["Show the card"]
+  thanks: List<Str> = ["Show the card", Choice.parent.label]
+  first_of_two_cards: List<Str> = [
+    "Quiet questions Hidden",
+    "Erase the answer about the household",
+    "Show the card",
+    Choice.own_home.label,
+  ]
+  erase: List<Str> = ["Quiet questions Hidden"]
+  leave: List<Str> = ["Add a sibling", "Next family"]
+  remove: List<Str> = ["Add a sibling", "Add a sibling", "Remove Child 3"]
+  (way, closer) = each(
+    (pass, "Close"),
+    (pass, escape),
+    (card, "Close without answering"),
+    (card, escape),
+    (thanks, "Continue"),
+    (thanks, escape),
+    (first_of_two_cards, "Continue"),
+    (erase, "Erase nothing"),
+    (erase, "Erase the answer about Child 1"),
+    (erase, escape),
+    (leave, "Stay"),
+    (leave, "Clear and move on"),
+    (leave, escape),
+    (remove, "Cancel"),
+    (remove, "Remove"),
+    (remove, escape),
+  )
+  expect_no_tap_counts_after(after_the_housing_card(way), closer)
+}
+
+test "nor after the code's dialog closes" {
+  tab = open_tab("/")
+  tap(tab, ["Enter a code"])
+  tab.type(code_field, "HAT5-YM52-ZZ6A-2")
+  expect_no_tap_counts_after(tab, each("Use this code", "Cancel", escape))
+}
+
+test "a press that begins within the 0.3 seconds changes nothing, though it ends later" {
+  tab = new_kindergartner()
+  tap(tab, ["Next family"])
+  tab.click("Stay")
+  wait(250ms)
+  before = tab.screen()
+  tab.hover("Starting Kindergarten")
+  tab.pointer_down()
+  wait(100ms)
+  tab.pointer_up()
+  expect tab.screen() == before
 }
