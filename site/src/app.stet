@@ -2,6 +2,7 @@ import router
 import widgets/dialog
 import widgets/tabs
 import ./rules/family { Family }
+import ./stray_taps { IgnoringStrayTaps }
 import ./views/branch { Branch }
 import ./views/card { ParentsSide, TurnTheTablet }
 import ./views/family_pass { FamilyPass }
@@ -28,13 +29,15 @@ task ask_before_losing_a_family {
 }
 
 view Page() {
-  if visit.card is some(card) {
-    <ParentsSide card={card}/>
-  } else if visit.shows_pass {
-    <FamilyPass/>
-  } else {
-    <ClerksSide/>
-  }
+  <IgnoringStrayTaps>
+    if visit.card is some(card) {
+      <ParentsSide card={card}/>
+    } else if visit.shows_pass {
+      <FamilyPass/>
+    } else {
+      <ClerksSide/>
+    }
+  </IgnoringStrayTaps>
 }
 
 view ClerksSide() {

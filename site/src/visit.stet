@@ -3,6 +3,7 @@ import ./rules/answers { Answer }
 import ./rules/code { with_plain_separators }
 import ./rules/questions { Choice, Question, Scope }
 import ./rules/tablet { Tab, Tablet }
+import ./stray_taps { note_closing }
 
 // A new screen puts new buttons under the finger, so it ignores taps while it fades in.
 pub const fade_time = 300ms
@@ -42,8 +43,7 @@ pub fn subject(scope: Scope) -> Text {
   if scope is :household { "the household" } else { @child_label }
 }
 
-// Closing a dialog uncovers the buttons behind it, so a view calls this then too.
-pub action fade_in() {
+action fade_in() {
   restart if running
 
   await sleep(fade_time)
@@ -90,7 +90,11 @@ pub fn erase(question: Question) {
 }
 
 pub fn show_card() {
-  if take_tap() { @state.show_card(shuffled(Choice.all)) }
+  if not take_tap() { return }
+
+  // Continue closes one card, and uncovers the next or the clerk's side.
+  if @card is not none { note_closing() }
+  @state.show_card(shuffled(Choice.all))
 }
 
 // With the choices in a new order each time, where a finger lands says nothing.
@@ -113,7 +117,7 @@ pub fn switch_language() {
 }
 
 pub fn put_card_away() {
-  fade_in()
+  note_closing()
   @state.put_card_away()
 }
 
@@ -123,7 +127,7 @@ pub fn open_pass() {
 }
 
 pub fn close_pass() {
-  fade_in()
+  note_closing()
   @state.close_pass()
 }
 

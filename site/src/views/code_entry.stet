@@ -1,6 +1,7 @@
 // Where the clerk types the code from a family's pass.
 import icons { Icon }
 import widgets/dialog
+import ../stray_taps { note_closing }
 import ../visit
 
 pub view EnterACode() {
@@ -8,7 +9,7 @@ pub view EnterACode() {
 
   fn close() {
     @is_open = false
-    visit.fade_in()
+    note_closing()
   }
 
   <button on.click={@is_open = true}><Icon name={icons.keyboard}/>"Enter a code"</button>

@@ -2,6 +2,7 @@
 import icons { Icon }
 import widgets/dialog
 import ../rules/questions { Question, Scope, topic }
+import ../stray_taps { note_closing }
 import ../visit
 
 pub view Notes(...aside) {
@@ -27,7 +28,7 @@ view ChildsName() {
       accept: "Remove",
       is_destructive: true,
     )
-    visit.fade_in()
+    note_closing()
     if is_sure { visit.remove_child() }
   }
 
@@ -75,7 +76,7 @@ view HiddenAnswers() {
 
   fn close() {
     @is_erasing = false
-    visit.fade_in()
+    note_closing()
   }
 
   fn erase(question: Question) {

@@ -4,6 +4,7 @@ import widgets/dialog
 import widgets/tabs
 import ../rules/plan { Place }
 import ../rules/tablet { Tab }
+import ../stray_taps { note_closing }
 import ../visit
 import ./code_entry { EnterACode }
 
@@ -79,7 +80,7 @@ fn leave_family() {
       decline: "Stay",
       is_destructive: true,
     )
-    visit.fade_in()
+    note_closing()
     if not is_sure { return }
   }
 
