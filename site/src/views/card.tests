@@ -192,3 +192,31 @@ test "twins' cards each give the number, and the grade only if one was chosen" {
     tap(tab, ["Close without answering"])
   }
 }
+
+test "spaces alone are no name, and those around a name are left off the tab and the card" {
+  tab = open_tab("/")
+  tab.type("Child’s first name", "   ")
+  tap(tab, ["No, new here", "Elsewhere in Millbrook", "Yes, it’s here", "Not with me"])
+  expect tab.texts(css(".tab strong")) == ["Child 1"]
+  tap(tab, ["Show the card"])
+  expect subject_line(tab) == "About this child"
+  tap(tab, ["Close without answering"])
+  tab.type("Child’s first name", "  Ana  ")
+  expect tab.texts(css(".tab strong")) == ["Ana"]
+  tap(tab, ["Show the card"])
+  expect subject_line(tab) == "About Ana"
+}
+
+test "a card's top line follows a corrected grade, and a sibling's removal" {
+  tab = open_tab("/")
+  tab.type("Child’s first name", "Ana")
+  tap(tab, ["Yes, returning", "Add a sibling", "No, new here", "The Linden zone", "Pre-K"])
+  tap(tab, ["Yes, it’s here", "Not with me", "Show the card"])
+  expect subject_line(tab) == "About Child 2, starting Pre-K"
+  tap(tab, ["Close without answering", "Starting Pre-K", "Kindergarten", "Show the card"])
+  expect subject_line(tab) == "About Child 2, starting Kindergarten"
+  tap(tab, ["Close without answering", "Ana Desk 1", "Remove Ana", "Remove"])
+  expect tab.texts(css(".tab strong")) == ["Child 1"]
+  tap(tab, ["Show the card"])
+  expect subject_line(tab) == "About this child"
+}

@@ -210,3 +210,19 @@ test "the browser's Undo and Redo don't bring back a code that was accepted or c
     expect tab.value(code_field) == ""
   }
 }
+
+test "a code brings back what was held back aloud, and neither the cards nor their language" {
+  tab = open_tab("/")
+  tap(tab, ["No, new here", "Outside Millbrook", "Yes", "Rather not say", "Don’t know"])
+  answer_cards(tab, [:own_home, :parent])
+  tap(tab, ["Add a sibling", "Rather not say", "Family pass"])
+  expect tab.texts(css(".stops p")) == ["Child 2: a private conversation", "Child 1: form E-42"]
+  expect pass_code(tab) == "X963-42ZT-B2M"
+  tap(tab, ["Español", "Cerrar", "Next family", "Enter a code"])
+  try_code(tab, "X963-42ZT-B2M")
+  expect tab.texts(css(".tab"))[..2] == ["Child 1 In progress", "Child 2 Indoors"]
+  expect household_notes(tab).has("Lease or bill Rather not say")
+  expect own_notes(tab).has("Birth certificate Don’t know")
+  tap(tab, ["Show the card"])
+  expect tab.is_visible("Where is your family staying at the moment?")
+}

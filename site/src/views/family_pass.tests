@@ -135,3 +135,13 @@ test "the pass shares the cards' language, until the next family" {
   tap(tab, ["No sé", "Continuar", "Next family", "Yes, returning", "Family pass"])
   expect tab.texts(css("h1, button")) == ["Family pass", "Español", "Print", "Close"]
 }
+
+test "a tick goes when the pass closes, and the code stays the same" {
+  tab = open_tab("/")
+  tap(tab, ["Yes, returning", "Family pass"])
+  expect pass_code(tab) == "2752-ZVD6-5"
+  tap(tab, ["Your photo ID"])
+  expect tab.is_checked("Your photo ID") and tab.count(css("input:checked")) == 1
+  tap(tab, ["Close", "Family pass"])
+  expect tab.count(css("input:checked")) == 0 and pass_code(tab) == "2752-ZVD6-5"
+}

@@ -118,3 +118,26 @@ test "a sibling's name and card are the sibling's alone, even when the card is e
   tap(tab, ["Quiet questions Hidden", "Erase the answer about Theo"])
   expect child_tabs(tab) == ["Child 1 Desk 1", "Theo In progress"]
 }
+
+test "Next family asks first about a name alone, but not about an answer that was taken back" {
+  tab = open_tab("/")
+  tap(tab, ["No, new here", "Take back", "Next family"])
+  expect not tab.is_visible("Leave this family unfinished?")
+  tab.type(name_field, "Ana")
+  tap(tab, ["Next family"])
+  expect tab.is_visible("Leave this family unfinished?")
+  tap(tab, ["Stay"])
+  expect not tab.is_visible("Enter a code")
+  tab.type(name_field, "")
+  expect tab.is_visible("Enter a code") and tab.is_focused(name_field)
+}
+
+test "the household's answers outlast the sibling for whom they were given" {
+  tab = open_tab("/")
+  tap(tab, ["Yes, returning", "Add a sibling", "No, new here", "The Linden zone", "Kindergarten"])
+  tap(tab, ["Yes, it’s here", "Yes, it’s here", "Remove Child 2", "Remove"])
+  expect child_tabs(tab) == ["Child 1 Desk 1"] and tab.is_visible("E-11")
+  expect household_notes(tab) == ["Coming from The Linden zone", "Lease or bill Yes, it’s here"]
+  tap(tab, ["Add a sibling", "No, new here"])
+  expect heading(tab) == "Which grade is this child starting?"
+}
