@@ -1,8 +1,8 @@
 import router
 import widgets/dialog
 import widgets/tabs
+import ./double_taps { IgnoringTapsAfterClosing }
 import ./rules/family { Family }
-import ./stray_taps { IgnoringStrayTaps }
 import ./views/branch { Branch }
 import ./views/card { ParentsSide, TurnTheTablet }
 import ./views/family_pass { FamilyPass }
@@ -21,6 +21,9 @@ claim never uses Family.restored except [visit.enter_code]
 // Nothing but Take back brings back an earlier one.
 claim never uses Family.put_back except [visit.take_back]
 
+// No yes-or-no question goes around the guard against double taps.
+claim never uses dialog.confirm except [double_taps.confirm]
+
 // Nothing is saved, so a stray Reload or Back would lose the family.
 task ask_before_losing_a_family {
   run while visit.is_begun
@@ -29,7 +32,7 @@ task ask_before_losing_a_family {
 }
 
 view Page() {
-  <IgnoringStrayTaps>
+  <IgnoringTapsAfterClosing>
     if visit.card is some(card) {
       <ParentsSide card={card}/>
     } else if visit.shows_pass {
@@ -37,7 +40,7 @@ view Page() {
     } else {
       <ClerksSide/>
     }
-  </IgnoringStrayTaps>
+  </IgnoringTapsAfterClosing>
 }
 
 view ClerksSide() {

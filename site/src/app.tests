@@ -105,7 +105,7 @@ test "a run of stray taps doesn't break the page" {
   tab = new_kindergartner()
   for _ in 0..20 {
     tab.run_random_steps(3)
-    wait(visit.fade_time)
+    wait(double_taps.double_tap_time)
   }
 }
 

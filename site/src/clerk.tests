@@ -1,12 +1,12 @@
 // What the page tests do with the tablet, and what they read from it.
 import test_tabs { BrowserTab, css, open_tab, wait }
+import ./double_taps { double_tap_time }
 import ./rules/questions { Choice }
-import ./visit { fade_time }
 
 pub fn tap(tab: BrowserTab, labels: [Str]) {
   for label in labels {
     tab.click(label)
-    wait(fade_time)
+    wait(double_tap_time)
   }
 }
 

@@ -1,12 +1,9 @@
 // The clerk's visit with one family. It's all in one var, so Next family can't miss a part.
+import ./double_taps { accept_tap, note_closing, note_new_screen }
 import ./rules/answers { Answer }
 import ./rules/code { with_plain_separators }
 import ./rules/questions { Choice, Question, Scope }
 import ./rules/tablet { Tab, Tablet }
-import ./stray_taps { note_closing }
-
-// A new screen puts new buttons under the finger, so it ignores taps while it fades in.
-pub const fade_time = 300ms
 
 var state = Tablet()
 live shown = @state.shown()
@@ -43,54 +40,27 @@ pub fn subject(scope: Scope) -> Text {
   if scope is :household { "the household" } else { @child_label }
 }
 
-action fade_in() {
-  restart if running
+// The taps come in four groups, by their part in the rules of double_taps.stet. To the prover,
+// starting a timer may change any var. So most claims below name the call that a tap makes, and
+// Tablet's own claims say what that call does.
 
-  await sleep(fade_time)
-}
+// These taps would do harm unseen, so the second half of a double tap makes none of them.
 
-// Returns false for the second half of a double tap.
-fn take_tap() -> Bool {
-  if fade_in.running { return false }
-  fade_in()
-  true
-}
-
-// To the prover, starting an action may change any var. So the claims below name the call that a
-// tap makes, and Tablet's own claims say what that call does.
 pub fn answer_aloud(answer: Answer) {
-  claim take_tap returned false or Tablet.answer_aloud(answer: answer) called
+  claim accept_tap returned false or Tablet.answer_aloud(answer: answer) called
 
-  if take_tap() { @state.answer_aloud(answer) }
+  if accept_tap() { @state.answer_aloud(answer) }
 }
 
 pub fn take_back() {
-  claim take_tap returned false or Tablet.take_back called
-  claim before Tablet.take_back() { take_tap returned true }
+  claim accept_tap returned false or Tablet.take_back called
+  claim before Tablet.take_back() { accept_tap returned true }
 
-  if take_tap() { @state.take_back() }
-}
-
-// Returns false, and changes nothing, unless the text is a good code.
-pub fn enter_code(typed: Str) -> Bool {
-  is_accepted = @state.enter_code(with_plain_separators(typed))
-  if is_accepted { @turnovers += 1 }
-  is_accepted
-}
-
-pub fn reopen(question: Question) {
-  fade_in()
-  @state.reopen(question)
-}
-
-pub fn erase(question: Question) {
-  claim Tablet.erase(question: question) called
-
-  @state.erase(question)
+  if accept_tap() { @state.take_back() }
 }
 
 pub fn show_card() {
-  if not take_tap() { return }
+  if not accept_tap() { return }
 
   // Continue closes one card, and uncovers the next or the clerk's side.
   if @card is not none { note_closing() }
@@ -106,24 +76,50 @@ fn shuffled(take choices: List<Choice>) -> List<Choice> {
 }
 
 pub fn answer_card(answer: Answer) {
-  claim take_tap returned false or Tablet.answer_card(answer: answer) called
+  claim accept_tap returned false or Tablet.answer_card(answer: answer) called
 
-  if take_tap() { @state.answer_card(answer) }
+  if accept_tap() { @state.answer_card(answer) }
+}
+
+pub fn add_sibling() {
+  if accept_tap() { @state.add_sibling() }
+}
+
+// These count even on a new screen, but they bring one, which may put an answer under the finger.
+
+pub fn reopen(question: Question) {
+  note_new_screen()
+  @state.reopen(question)
 }
 
 pub fn switch_language() {
-  fade_in()
+  note_new_screen()
   @state.switch_language()
 }
+
+pub fn open_pass() {
+  note_new_screen()
+  @state.open_pass()
+}
+
+pub fn turn_to(tab: Tab) {
+  note_new_screen()
+  @state.turn_to(tab)
+}
+
+pub fn next_family() {
+  claim identical(@state, Tablet())
+
+  note_new_screen()
+  @turnovers += 1
+  @state = Tablet()
+}
+
+// These close a card or the pass, and uncover the clerk's side.
 
 pub fn put_card_away() {
   note_closing()
   @state.put_card_away()
-}
-
-pub fn open_pass() {
-  fade_in()
-  @state.open_pass()
 }
 
 pub fn close_pass() {
@@ -131,26 +127,24 @@ pub fn close_pass() {
   @state.close_pass()
 }
 
-pub fn turn_to(tab: Tab) {
-  fade_in()
-  @state.turn_to(tab)
-}
+// These need no guard here. Typing isn't a tap, and the others come as a dialog closes.
 
 pub fn rename(name: Str) { @state.rename(name) }
 
-pub fn add_sibling() {
-  if take_tap() { @state.add_sibling() }
+// Returns false, and changes nothing, unless the text is a good code.
+pub fn enter_code(typed: Str) -> Bool {
+  is_accepted = @state.enter_code(with_plain_separators(typed))
+  if is_accepted { @turnovers += 1 }
+  is_accepted
+}
+
+pub fn erase(question: Question) {
+  claim Tablet.erase(question: question) called
+
+  @state.erase(question)
 }
 
 pub fn remove_child() {
   @turnovers += 1
   @state.remove_child()
-}
-
-pub fn next_family() {
-  claim identical(@state, Tablet())
-
-  fade_in()
-  @turnovers += 1
-  @state = Tablet()
 }

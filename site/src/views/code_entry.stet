@@ -1,19 +1,14 @@
 // Where the clerk types the code from a family's pass.
 import icons { Icon }
 import widgets/dialog
-import ../stray_taps { note_closing }
+import ../double_taps { dialog_state }
 import ../visit
 
 pub view EnterACode() {
-  var is_open = false
+  live entry = dialog_state()
 
-  fn close() {
-    @is_open = false
-    note_closing()
-  }
-
-  <button on.click={@is_open = true}><Icon name={icons.keyboard}/>"Enter a code"</button>
-  if @is_open { <CodeDialog on.close={close()}/> }
+  <button on.click={@entry.open()}><Icon name={icons.keyboard}/>"Enter a code"</button>
+  if @entry.is_open { <CodeDialog on.close={@entry.close()}/> }
 }
 
 // The typed text is kept nowhere but here, so it goes with the dialog.

@@ -3,6 +3,7 @@ import ../clerk {
   answer_cards, directions, go_anyway, has_no_line, heading, household_notes, last_line,
   new_kindergartner, own_notes, pass_code, tap, times_on_screen, with_no_papers,
 }
+import ../double_taps { double_tap_time }
 import ../onlooker { transcript }
 
 with test_tabs
@@ -208,7 +209,7 @@ test "the keyboard's focus isn't lost with the button" {
   expect has_no_line(tab) and tab.is_focused(css("h1"))
 
   // From one result to another, there's no new heading.
-  wait(visit.fade_time)
+  wait(double_tap_time)
   tap(tab, [here, "Starting Kindergarten", "Pre-K"])
   tab.press_in("Take back", "enter")
   expect has_no_line(tab) and tab.is_focused(css(".last-answer"))

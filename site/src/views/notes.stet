@@ -1,8 +1,8 @@
 // The clerk's notes: what has been said aloud so far, with each answer a button that reopens it.
 import icons { Icon }
 import widgets/dialog
+import ../double_taps { confirm, dialog_state }
 import ../rules/questions { Question, Scope, topic }
-import ../stray_taps { note_closing }
 import ../visit
 
 pub view Notes(...aside) {
@@ -22,13 +22,11 @@ pub view Notes(...aside) {
 
 view ChildsName() {
   fn remove() {
-    is_sure = await dialog.confirm(
+    is_sure = await confirm(
       "Remove {visit.child_label}?",
       detail: "The household’s answers and the other children’s are kept.",
       accept: "Remove",
-      is_destructive: true,
     )
-    note_closing()
     if is_sure { visit.remove_child() }
   }
 
@@ -72,24 +70,19 @@ view Said(scope: Scope, if_empty: Str) {
 // The row and its dialog are the same whichever cards were answered, since even that says
 // something.
 view HiddenAnswers() {
-  var is_erasing = false
-
-  fn close() {
-    @is_erasing = false
-    note_closing()
-  }
+  live eraser = dialog_state()
 
   fn erase(question: Question) {
-    close()
+    @eraser.close()
     visit.erase(question)
   }
 
-  <button class="plain note sealed" on.click={@is_erasing = true}>
+  <button class="plain note sealed" on.click={@eraser.open()}>
     <span><small>"Quiet questions "</small>"Hidden"</span>
     <Icon name={icons.eye_off}/>
   </button>
-  if @is_erasing {
-    <dialog.Dialog aria-label="Erase a hidden answer" on.close={close()}>
+  if @eraser.is_open {
+    <dialog.Dialog aria-label="Erase a hidden answer" on.close={@eraser.close()}>
       <div class="stack">
         <h2>"Tapped the wrong thing?"</h2>
         <p>
@@ -101,7 +94,7 @@ view HiddenAnswers() {
             "Erase the answer about {visit.subject(question.scope)}"
           </button>
         }
-        <button class="primary" autofocus on.click={close()}>"Erase nothing"</button>
+        <button class="primary" autofocus on.click={@eraser.close()}>"Erase nothing"</button>
       </div>
     </dialog.Dialog>
   }

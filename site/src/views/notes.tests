@@ -54,7 +54,7 @@ test "every reply can be erased, and its card then comes up again" {
   reply = each(Choice.own_home.label, Choice.temporary_home.label, "Don’t know", "Rather not say")
   tap(tab, ["Show the card", reply])
   tab.press("escape")
-  wait(visit.fade_time)
+  wait(double_taps.double_tap_time)
   tap(tab, ["Quiet questions Hidden", "Erase the answer about the household", "Show the card"])
   expect tab.is_visible("Where is your family staying at the moment?")
 }

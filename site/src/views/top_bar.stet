@@ -2,9 +2,9 @@
 import icons { Icon }
 import widgets/dialog
 import widgets/tabs
+import ../double_taps { confirm }
 import ../rules/plan { Place }
 import ../rules/tablet { Tab }
-import ../stray_taps { note_closing }
 import ../visit
 import ./code_entry { EnterACode }
 
@@ -73,14 +73,12 @@ fn leave_family() {
   claim visit.next_family called or dialog.confirm returned false
 
   if visit.is_begun and not visit.is_finished {
-    is_sure = await dialog.confirm(
+    is_sure = await confirm(
       "Leave this family unfinished?",
       detail: "Not every child has somewhere to go yet. Moving on clears all of their answers.",
       accept: "Clear and move on",
       decline: "Stay",
-      is_destructive: true,
     )
-    note_closing()
     if not is_sure { return }
   }
 
