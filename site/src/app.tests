@@ -10,22 +10,6 @@ test "one question shows at a time, until there's a desk" {
   expect heading(tab) == "Desk 3, beside the sandbox"
 }
 
-test "a double tap doesn't answer the next question too" {
-  tab = open_tab("/")
-  tap(tab, ["No, new here"])
-  tab.click("Don’t know")
-  tab.click("Don’t know")
-  expect heading(tab) == "Does anyone at home work for the school district?"
-}
-
-test "a double tap on Stay doesn't answer the question behind the dialog" {
-  tab = open_tab("/")
-  tap(tab, ["No, new here", "Next family"])
-  tab.click("Stay")
-  tab.click("Outside Millbrook")
-  expect heading(tab) == "Which part of town are you coming from?"
-}
-
 test "the keyboard starts from each new heading" {
   tab = open_tab("/")
   tap(tab, ["No, new here"])

@@ -1,9 +1,9 @@
-// Any tap may put a reply under the finger. This double-taps every button on each kind of screen.
 import test_tabs { BrowserTab, css, open_tab, wait }
 import ./clerk {
-  answer_cards, code_field, directions, heading, last_line, new_kindergartner, tap, with_no_papers,
+  ana_ben_and_cy, answer_cards, code_field, directions, heading, last_line, new_kindergartner,
+  read_code, tap, with_no_papers,
 }
-import ./rules/questions { Choice }
+import ./rules/questions { Choice, Question }
 
 with test_tabs
 
@@ -26,6 +26,48 @@ fn within_reach(tab: BrowserTab, selector: Str) -> Text {
   if tab.count(css("dialog")) > 0 { "dialog {selector}" } else { selector }
 }
 
+// Rule 1: after a new screen.
+
+test "a double tap doesn't answer the next question too" {
+  tab = open_tab("/")
+  tap(tab, ["No, new here"])
+  tab.click("Don’t know")
+  tab.click("Don’t know")
+  expect heading(tab) == "Does anyone at home work for the school district?"
+}
+
+test "a double tap that opens the card doesn't answer it" {
+  tab = with_no_papers()
+  tab.click("Show the card")
+  tab.click("Rather not say")
+  expect tab.is_visible(Question.housing.prompt)
+}
+
+test "a double tap on Take back doesn't answer the question that it brings back" {
+  tab = new_kindergartner()
+  tab.click("Take back")
+  tab.click("Pre-K")
+  expect heading(tab) == "Which grade is this child starting?" and last_line(tab) == ""
+}
+
+test "a double tap adds one sibling" {
+  tab = new_kindergartner()
+  tab.double_click("Add a sibling")
+  expect tab.texts(css(".tab strong")) == ["Child 1", "Child 2", "Everyone"]
+  tap(tab, ["Remove Child 2", "Remove"])
+  expect tab.texts(css(".tab strong")) == ["Child 1"]
+}
+
+test "a note, a tab, Family pass and Next family work at once on a new screen" {
+  tab = open_tab("/")
+  tap(tab, ["Yes, returning", "Add a sibling"])
+  tab.click("Don’t know")
+  before = tab.screen()
+  tab.click(each("At Linden before Don’t know", "Child 1 Desk 1", "Family pass", "Next family"))
+  expect tab.screen() != before
+}
+
+// Any tap may put a reply under the finger, so this double-taps every button on seven screens.
 test "the second half of a double tap is never an answer, whatever the first half hit" {
   set_time_limit(5m)
   way: List<Str> = each(
@@ -94,12 +136,7 @@ test "the second half of a double tap takes nothing back, whatever the first hal
   expect second_taps > 0
 }
 
-test "a double tap on Take back doesn't answer the question that it brings back" {
-  tab = new_kindergartner()
-  tab.click("Take back")
-  tab.click("Pre-K")
-  expect heading(tab) == "Which grade is this child starting?" and last_line(tab) == ""
-}
+// Rule 2: after the pass, a card or a dialog closes.
 
 test "a touch just after the pass closes leaves the result and Take back, and a later one counts" {
   set_time_limit(120s)
@@ -121,18 +158,24 @@ test "a touch just after the pass closes leaves the result and Take back, and a 
 
 const escape = "the Escape key"
 
-// Tries every button and field that the closing uncovers, at the last moment of the 0.3 seconds.
-fn expect_no_tap_counts_after(tab: BrowserTab, closer: Str) {
-  covered = tab.screen()
-  if closer == escape { tab.press("escape") } else { tab.click(closer) }
-  wait(299ms)
-  uncovered = tab.screen()
-  expect uncovered != covered
+fn expect_no_button_works(tab: BrowserTab, screen: Str) {
   buttons = within_reach(tab, "button")
   for label in tab.texts(css(buttons)) {
     tab.click(css(buttons, text: label))
-    expect (label, tab.screen()) == (label, uncovered)
+    expect (label, tab.screen()) == (label, screen)
   }
+}
+
+// Tries every button that the closing uncovers, at the first and the last moment of the 0.3
+// seconds, and then a field.
+fn expect_no_tap_counts_after(tab: BrowserTab, closer: Str) {
+  covered = tab.screen()
+  if closer == escape { tab.press("escape") } else { tab.click(closer) }
+  uncovered = tab.screen()
+  expect uncovered != covered
+  expect_no_button_works(tab, uncovered)
+  wait(299ms)
+  expect_no_button_works(tab, uncovered)
 
   // A tap on the name would bring up the keyboard.
   is_on_a_card = tab.count(css("dialog")) > 0
@@ -147,6 +190,12 @@ fn expect_no_tap_counts_after(tab: BrowserTab, closer: Str) {
 test "no tap changes anything for 0.3 seconds after the pass, a card or a dialog closes" {
   set_time_limit(5m)
   pass: List<Str> = ["Birth certificate Not with me", "Yes, it’s here", "Family pass"]
+  pass_over_a_question: List<Str> = [
+    "Birth certificate Not with me",
+    "Yes, it’s here",
+    "Coming from The Linden zone",
+    "Family pass",
+  ]
   card: List<Str> = ["Show the card"]
   thanks: List<Str> = ["Show the card", Choice.parent.label]
   first_of_two_cards: List<Str> = [
@@ -161,6 +210,7 @@ test "no tap changes anything for 0.3 seconds after the pass, a card or a dialog
   (way, closer) = each(
     (pass, "Close"),
     (pass, escape),
+    (pass_over_a_question, "Close"),
     (card, "Close without answering"),
     (card, escape),
     (thanks, "Continue"),
@@ -179,11 +229,23 @@ test "no tap changes anything for 0.3 seconds after the pass, a card or a dialog
   expect_no_tap_counts_after(after_the_housing_card(way), closer)
 }
 
-test "nor after the code's dialog closes" {
+test "no tap changes anything for 0.3 seconds after the code's dialog closes" {
   tab = open_tab("/")
   tap(tab, ["Enter a code"])
   tab.type(code_field, "HAT5-YM52-ZZ6A-2")
   expect_no_tap_counts_after(tab, each("Use this code", "Cancel", escape))
+}
+
+test "a double tap on Use this code doesn't turn up the card behind the dialog" {
+  first = new_kindergartner()
+  tap(first, ["Not with me", "Yes, it’s here"])
+  answer_cards(first, [:own_home])
+  tab = open_tab("/", browser: "another tablet")
+  tap(tab, ["Enter a code"])
+  tab.type(code_field, read_code(first))
+  tab.click("Use this code")
+  tab.click("Show the card")
+  expect heading(tab) == "Turn the tablet toward the parent."
 }
 
 test "a press that begins within the 0.3 seconds changes nothing, though it ends later" {
@@ -197,4 +259,15 @@ test "a press that begins within the 0.3 seconds changes nothing, though it ends
   wait(100ms)
   tab.pointer_up()
   expect tab.screen() == before
+}
+
+// Next family would clear this family without asking, and Family pass is among those buttons.
+test "no button on the pass is over one in the top bar, for a double tap to hit" {
+  set_time_limit(120s)
+  tab = ana_ben_and_cy()
+  (width, height) = each((1024, 768), (768, 1024))
+  tab.resize(width, height)
+  bar = tab.bounding_box(css(".top-bar"))
+  tap(tab, ["Family pass"])
+  expect not tab.bounding_boxes(css("button")).any(button => button.overlaps(bar))
 }

@@ -196,14 +196,3 @@ test "the pass and its button fit a phone's width" {
   tap(tab, ["Family pass", "Español"])
   expect not tab.overflows_horizontally(css("dialog"))
 }
-
-// Next family would clear this family without asking, and Family pass is among those buttons.
-test "no button on the pass is over one in the top bar, for a double tap to hit" {
-  set_time_limit(120s)
-  tab = ana_ben_and_cy()
-  (width, height) = each((1024, 768), (768, 1024))
-  tab.resize(width, height)
-  bar = tab.bounding_box(css(".top-bar"))
-  tap(tab, ["Family pass"])
-  expect not tab.bounding_boxes(css("button")).any(button => button.overlaps(bar))
-}

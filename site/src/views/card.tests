@@ -46,13 +46,6 @@ test "a card that's closed unanswered comes up again" {
   expect heading(tab) == "Turn the tablet toward the parent."
 }
 
-test "a double tap that opens the card doesn't answer it" {
-  tab = with_no_papers()
-  tab.click("Show the card")
-  tab.click("Rather not say")
-  expect tab.is_visible(Question.housing.prompt)
-}
-
 test "either choice may come first" {
   tab = with_no_papers()
   var firsts = Set<Text>()

@@ -172,26 +172,6 @@ test "a code can't be entered once there's an answer, a name or a sibling" {
   expect not tab.is_visible("Enter a code")
 }
 
-test "a double tap on Cancel doesn't answer the question behind the dialog" {
-  tab = open_tab("/")
-  tap(tab, ["Enter a code"])
-  tab.click("Cancel")
-  tab.click("No, new here")
-  expect heading(tab) == "Has this child been at Linden School before?"
-}
-
-test "a double tap on Use this code doesn't turn up the card behind the dialog" {
-  first = new_kindergartner()
-  tap(first, ["Not with me", "Yes, it’s here"])
-  answer_cards(first, [:own_home])
-  tab = open_tab("/", browser: "another tablet")
-  tap(tab, ["Enter a code"])
-  tab.type(code_field, read_code(first))
-  tab.click("Use this code")
-  tab.click("Show the card")
-  expect heading(tab) == "Turn the tablet toward the parent."
-}
-
 test "the browser's Undo and Redo don't bring back a code that was accepted or canceled" {
   set_time_limit(120s)
   tab = open_tab("/")

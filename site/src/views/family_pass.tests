@@ -95,14 +95,6 @@ test "Close and Escape return to where the clerk was" {
   expect tab.screen() == before
 }
 
-test "a double tap on Close doesn't answer a reopened question" {
-  tab = ana_ben_and_cy()
-  tap(tab, ["Coming from The Linden zone", "Family pass"])
-  tab.click("Close")
-  tab.click("Outside Millbrook")
-  expect heading(tab) == "Which part of town are you coming from?"
-}
-
 test "the pass shares the cards' language, until the next family" {
   tab = new_kindergartner()
   tap(tab, ["Not with me", "Yes, it’s here", "Show the card", "Español"])

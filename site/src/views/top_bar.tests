@@ -55,10 +55,9 @@ test "a question that was reopened for one child doesn't follow the clerk to ano
   expect heading(tab) == "Desk 3, beside the sandbox" and tab.value(name_field) == "Maya"
 }
 
-test "a double tap adds one sibling, who can be removed" {
+test "a sibling can be removed, unless the clerk cancels, and an only child can't" {
   tab = two_children()
-  tab.double_click("Add a sibling")
-  tap(tab, ["Remove Child 3", "Cancel", "Remove Child 3", "Remove"])
+  tap(tab, ["Add a sibling", "Remove Child 3", "Cancel", "Remove Child 3", "Remove"])
   expect child_tabs(tab) == ["Maya Desk 3", "Child 2 Desk 2"]
   tap(tab, ["Maya Desk 3", "Remove Maya", "Remove"])
   expect child_tabs(tab) == ["Child 1 Desk 2"] and not tab.is_visible("Remove Child 1")
