@@ -1,26 +1,17 @@
-// The code on a family's pass. It has two characters for the household's spoken answers, two for
-// each child's, one to mark the end of the children, and four to check the rest. Passes outlive the
-// page, so don't change this layout.
-import ./answers { Answer, Answers }
-import ./check_digits {
-  Digit, a_slip_is_noticed, base, check_size, has_one_wrong, has_two_swapped, with_check,
-}
+// The code on a family's pass, as text. code_layout.stet says what its digits hold.
+import ./check_digits { a_slip_is_noticed, base, has_one_wrong, has_two_swapped, with_check }
+import ./code_layout { child_start, code_size, digit_at, end_mark, packed, packed_size, unpacked }
 import ./family { Family }
-import ./questions { Choice, Question }
+import ./questions { Question }
 
 const alphabet = "23456789ABCDEFGHJKMNPQRSTUVWXYZ"
 const group_size = 4
 
-// No child's digit is this high, so no family's code is the start of another's.
-const end_mark = 30
-
-// Codes in the first layout had no end mark, and their second digit was below this. Ours is raised
-// by it, so that none of those can be taken for one of these, even with a wrong ending.
-const layout_offset = 5
-
 pub fn code_of(family: Family) -> Text {
   claim symbols_in(result) == symbols_of(family)
   claim every byte in result.bytes { byte == '-' or is_legible(byte) }
+
+  // These are the numbers that README.md promises, so they aren't taken from the layout.
   claim result.bytes.count(byte => byte != '-') == 7 + 2 * family.children.size
 
   in_groups(symbols_of(family))
@@ -59,7 +50,7 @@ pub fn family_in(typed: Str) -> Family? {
   }
 
   symbols = symbols_in(typed)
-  if symbols.size < 5 + check_size { return none }
+  if symbols.size < code_size(1) { return none }
 
   // Any text gives some family, so what decides is whether this is that family's code.
   family = unpacked(digits_in(symbols))
@@ -85,83 +76,11 @@ fn symbols_in(typed: [u8]) -> List<u8> {
 fn digits_in(symbols: [u8]) -> List<Int> { symbols.map(symbol => alphabet.find(symbol) else 0) }
 
 fn symbols_of(family: Family) -> List<u8> {
-  claim result.size == 7 + 2 * family.children.size
+  claim result.size == code_size(family.children.size)
   claim every symbol in result { is_legible(symbol) }
   claim every at, digit in with_check(packed(family)) { result[at] == alphabet[digit] }
 
   with_check(packed(family)).map(digit => alphabet[digit])
-}
-
-fn packed(family: Family) -> List<Digit> {
-  List.filled_by(3 + 2 * family.children.size, at => digit_at(family, at))
-}
-
-fn digit_at(family: Family, at: Int) -> Digit {
-  if at == 0 { return pair(family.answers_for(0), :area, :employer) }
-  if at == 1 {
-    return layout_offset + rank(family.answers_for(0).get(:bill))
-  }
-
-  if at == 2 + 2 * family.children.size { return end_mark }
-  answers = family.answers_for(at / 2 - 1)
-  if at % 2 == 0 {
-    pair(answers, :grade, :enrolled)
-  } else {
-    pair(answers, :schooling, :certificate)
-  }
-}
-
-fn unpacked(digits: [Int]) -> Family {
-  require digits.size >= 5 + check_size
-
-  first_two = with_pair(Answers(), :area, :employer, digits[0])
-  household = with_rank(first_two, :bill, digits[1] % layout_offset)
-  child_count = (digits.size - check_size - 3) / 2
-  Family.restored(household, List.filled_by(child_count, child => own_answers(digits, child)))
-}
-
-fn own_answers(digits: [Int], child: Int) -> Answers {
-  first_two = with_pair(Answers(), :grade, :enrolled, digits[2 + 2 * child])
-  with_pair(first_two, :schooling, :certificate, digits[3 + 2 * child])
-}
-
-// One digit holds two answers, if the first has six ranks and the second has five.
-fn pair(answers: Answers, first: Question, second: Question) -> Int {
-  rank(answers.get(first)) * 5 + rank(answers.get(second))
-}
-
-fn with_pair(answers: Answers, first: Question, second: Question, digit: Int) -> Answers {
-  with_rank(with_rank(answers, first, digit / 5), second, digit % 5)
-}
-
-fn rank(answer: Answer?) -> Int {
-  match answer {
-    none => 0
-    some(:dont_know(_)) => 1
-    some(:rather_not_say(_)) => 2
-    some(:chose(choice)) => choice_rank(choice)
-  }
-}
-
-table choice_rank(choice: Choice) -> Int {
-  :returning or :in_zone or :staff or :pre_k or :in_english or :has_bill or :has_certificate => 3
-  :out_of_town or :grade_school or :at_home => 5
-  else                                      => 4
-}
-
-fn with_rank(answers: Answers, question: Question, wanted: Int) -> Answers {
-  claim every other: Question { other == question or result.get(other) == answers.get(other) }
-  claim if not question.is_delicate and not answers.has(question) {
-    every told: Answers {
-      if rank(told.get(question)) == wanted { result.get(question) == told.get(question) }
-    }
-  }
-
-  if wanted == 1 { return answers.plus(:dont_know(question)) }
-  if wanted == 2 { return answers.plus(:rather_not_say(question)) }
-  choice =
-    question.choices().first_where(choice => choice_rank(choice) == wanted) else return answers
-  answers.plus(:chose(choice))
 }
 
 // Whether two families have as many children, who have said the same aloud, in the same order.
@@ -179,7 +98,7 @@ pub proof fn the_code_depends_only_on_what_was_said(one: Family, other: Family) 
   claim symbols_of(one) == symbols_of(other)
   claim code_of(one) == code_of(other)
 
-  prove every at in 0..3 + 2 * one.children.size { digit_at(one, at) == digit_at(other, at) }
+  prove every at in 0..packed_size(one.children.size) { digit_at(one, at) == digit_at(other, at) }
 }
 
 pub proof fn a_code_brings_back_what_was_said(family: Family, typed: Str) {
@@ -192,8 +111,8 @@ pub proof fn a_code_brings_back_what_was_said(family: Family, typed: Str) {
 }
 
 proof fn unpacking_undoes_packing(family: Family, digits: [Int]) {
-  require digits.size == 7 + 2 * family.children.size and digits.size <= Size.max_items()
-  require every at in 0..2 + 2 * family.children.size { digits[at] == digit_at(family, at) }
+  require digits.size == code_size(family.children.size) and digits.size <= Size.max_items()
+  require every at in 0..child_start(family.children.size) { digits[at] == digit_at(family, at) }
   claim said_the_same(unpacked(digits), family)
 }
 
@@ -234,7 +153,8 @@ pub proof fn a_code_cut_short_or_run_on_is_refused(family: Family, typed: Str) {
 
 proof fn only_the_end_is_marked(family: Family, child: Int) {
   require 0 <= child <= family.children.size
-  claim (symbols_of(family)[2 + 2 * child] == 'Z') == (child == family.children.size)
+  claim (symbols_of(family)[child_start(child)] == alphabet[end_mark])
+    == (child == family.children.size)
 }
 
 // Every code in the first layout had one of these as its second character.

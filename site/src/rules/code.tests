@@ -1,3 +1,5 @@
+import ./answers { Answer }
+import ./check_digits { Digit }
 import ./questions { Question }
 
 // Each answer goes to a child by its position, and those with no answers are children too.
@@ -39,11 +41,14 @@ test "a code brings back the spoken answers, and no name or card's answer" (told
   expect code.bytes.all(byte => byte is '-' | '2'..='9' | 'A'..='Z' and byte is not 'O' | 'I' | 'L')
 }
 
+fn replies_to(question: Question) -> List<Answer> {
+  question.choices().map(choice => Answer.chose(choice))
+    + [:dont_know(question), :rather_not_say(question)]
+}
+
 test "every reply to every spoken question comes back, for a sibling too" {
   for question in Question.all.filter(asked => not asked.is_delicate) {
-    var replies = question.choices().map(choice => Answer.chose(choice))
-    replies.append([:dont_know(question), :rather_not_say(question)])
-    for reply in replies {
+    for reply in replies_to(question) {
       family = family_that_told([[], [reply]])
       expect family_in(code_of(family)) == family
     }
@@ -52,6 +57,20 @@ test "every reply to every spoken question comes back, for a sibling too" {
 
 // This was worked out apart from the code. If it changes, passes already given out stop working.
 test "the layout stays as it is" { expect code_of(three_children()) == "HAT5-YM52-ZZ6A-2" }
+
+test "each reply keeps its place and its character" {
+  (question, first_groups) = each(
+    (Question.enrolled, "2752 2762 2732 2742"),
+    (Question.area, "H722 P722 U722 7722 C722"),
+    (Question.employer, "5722 6722 3722 4722"),
+    (Question.grade, "27H2 27P2 27U2 2772 27C2"),
+    (Question.schooling, "272H 272P 272U 2727 272C"),
+    (Question.bill, "2A22 2B22 2822 2922"),
+    (Question.certificate, "2725 2726 2723 2724"),
+  )
+  codes = replies_to(question).map(reply => code_of(family_that_told([[reply]])))
+  expect codes.map(code => "{code[..4]}").join(" ") == first_groups
+}
 
 test "case, spaces and dashes don't matter" {
   code = code_of(three_children())
@@ -96,7 +115,8 @@ test "any family's code is refused if it's cut anywhere, or has one or two more"
 
 test "a made-up code with the right check can't put in a card's answer" (digits: List<Digit>) {
   // Few lists are laid out as a code is, so each is also tried as the children's part of one.
-  framed: List<Digit> = [0, layout_offset] + digits + [end_mark]
+  silent_household: List<Digit> = [0, 5]
+  framed = silent_household + digits + [end_mark]
   symbols = with_check(each(digits, framed)).map(digit => alphabet[digit])
   if family_in(symbols.utf8_lossy()) is some(family) {
     expect symbols_of(family) == symbols
