@@ -1,7 +1,6 @@
 // The clerk's visit with one family. It's all in one var, so Next family can't miss a part.
 import ./double_taps { accept_tap, note_closing, note_new_screen }
 import ./rules/answers { Answer }
-import ./rules/code { with_plain_separators }
 import ./rules/questions { Choice, Question, Scope }
 import ./rules/tablet { Tab, Tablet }
 
@@ -133,7 +132,7 @@ pub fn rename(name: Str) { @state.rename(name) }
 
 // Returns false, and changes nothing, unless the text is a good code.
 pub fn enter_code(typed: Str) -> Bool {
-  is_accepted = @state.enter_code(with_plain_separators(typed))
+  is_accepted = @state.enter_code(typed)
   if is_accepted { @turnovers += 1 }
   is_accepted
 }

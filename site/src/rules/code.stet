@@ -58,20 +58,19 @@ pub fn family_in(typed: Str) -> Family? {
 }
 
 // A tablet's keyboard, or a photograph's copied text, may give a fancier dash or space.
-pub fn with_plain_separators(typed: Str) -> Text {
-  var plain = ""
-  for character in typed.chars {
-    is_fancy = character is '\u{a0}' | '\u{2000}'..='\u{200b}' | '\u{2010}'..='\u{2015}'
-      | '\u{202f}' | '\u{2212}'
-    plain.push_char(if is_fancy { '-' } else { character })
-  }
-
-  plain
+fn is_separator(character: Char) -> Bool {
+  is_dash = character is '-' | '\u{2010}'..='\u{2015}' | '\u{2212}'
+  is_space = character is ' ' | '\t' | '\n' | '\u{c}' | '\r' | '\u{a0}' | '\u{2000}'..='\u{200b}'
+    | '\u{202f}'
+  is_dash or is_space
 }
 
-fn symbols_in(typed: [u8]) -> List<u8> {
-  typed.filter(byte => byte != '-' and not byte.is_space()).map(byte => byte.upper_ascii())
+fn symbols_in(typed: Str) -> List<u8> {
+  typed.chars.list().filter(character => not is_separator(character)).map(symbol_for)
 }
+
+// A character that's too wide for a byte is in no code, and nor is the one that stands for it.
+fn symbol_for(character: Char) -> u8 { u8.of(u32(character.upper_ascii())) else '?' }
 
 fn digits_in(symbols: [u8]) -> List<Int> { symbols.map(symbol => alphabet.find(symbol) else 0) }
 

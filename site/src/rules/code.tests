@@ -78,6 +78,20 @@ test "case, spaces and dashes don't matter" {
   expect family_in(typed) == three_children()
 }
 
+test "a fancier dash or space is a separator too, but no other character is" {
+  code = code_of(three_children())
+  for separator in "\r\u{c}\u{a0}\u{2000}\u{200b}\u{2010}\u{2015}\u{202f}\u{2212}".chars {
+    expect family_in(code.replace("-", "{separator}")) == three_children()
+  }
+
+  for other in "_.\u{b}\u{1fff}\u{200c}\u{2016}\u{3000}".chars {
+    expect family_in(code.replace("-", "{other}")) is none
+  }
+
+  // This letter's low byte is an H.
+  expect family_in(code.replace("H", "\u{148}")) is none
+}
+
 test "children are numbered from 1, whoever was removed" {
   var family = three_children()
   family.remove(0)
