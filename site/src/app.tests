@@ -1,5 +1,5 @@
 import test_tabs { BrowserTab, css, open_tab, wait }
-import ./clerk { answer_cards, heading, new_kindergartner, tap }
+import ./clerk { answer_cards, heading, name_field, new_kindergartner, tap }
 
 with test_tabs
 
@@ -43,11 +43,11 @@ test "the fullest notes fit an upright tablet, under each kind of screen" {
   tap(tab, ["Don’t know", "Don’t know"])
   for _ in 0..3 {
     tap(tab, ["Add a sibling", "Yes, returning"])
-    tab.type("Child’s first name", "W".repeat(24))
+    tab.type(name_field, "W".repeat(24))
   }
 
   tap(tab, ["Child 1 In progress"])
-  tab.type("Child’s first name", "W".repeat(24))
+  tab.type(name_field, "W".repeat(24))
   expect_notes_to_fit(tab)
   answer_cards(tab, [:own_home, :parent])
   expect tab.count(css(".note")) == 8
@@ -72,7 +72,7 @@ test "a large family with a long name fits a phone's width" {
   tab = open_tab("/")
   tab.resize(360, 740)
   for _ in 0..5 { tap(tab, ["Add a sibling"]) }
-  tab.type("Child’s first name", "W".repeat(24))
+  tab.type(name_field, "W".repeat(24))
   for label in [
     "Yes, returning",
     "At Linden before Yes, returning",

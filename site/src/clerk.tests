@@ -3,6 +3,16 @@ import test_tabs { BrowserTab, css, open_tab, wait }
 import ./double_taps { double_tap_time }
 import ./rules/questions { Choice }
 
+pub const name_field = "Child’s first name"
+pub const code_field = "Code on the pass"
+
+// Only Chromium keeps a field's history, and asking for a layout moves the test there.
+pub fn open_tab_with_undo() -> BrowserTab {
+  tab = open_tab("/")
+  _ = tab.bounding_box(name_field)
+  tab
+}
+
 pub fn tap(tab: BrowserTab, labels: [Str]) {
   for label in labels {
     tab.click(label)
@@ -74,8 +84,6 @@ pub fn times_on_screen(tab: BrowserTab, words: Str) -> Int {
 
 pub fn pass_code(tab: BrowserTab) -> Text { tab.texts(css(".code strong")).join(" | ") }
 
-pub const code_field = "Code on the pass"
-
 pub fn read_code(tab: BrowserTab) -> Text {
   tap(tab, ["Family pass"])
   code = pass_code(tab)
@@ -91,11 +99,11 @@ pub fn try_code(tab: BrowserTab, typed: Str) {
 // Ana goes to Desk 3, Ben to Desk 2 and Cy to Desk 1.
 pub fn ana_ben_and_cy() -> BrowserTab {
   tab = new_kindergartner()
-  tab.type("Child’s first name", "Ana")
+  tab.type(name_field, "Ana")
   tap(tab, ["Yes, it’s here", "Yes, it’s here", "Add a sibling"])
-  tab.type("Child’s first name", "Ben")
+  tab.type(name_field, "Ben")
   tap(tab, ["No, new here", "Grades 1 to 5", "At school, in English", "Yes, it’s here"])
   tap(tab, ["Add a sibling", "Yes, returning"])
-  tab.type("Child’s first name", "Cy")
+  tab.type(name_field, "Cy")
   tab
 }

@@ -1,7 +1,7 @@
 import test_tabs { BrowserTab, css, open_tab, wait }
 import ./clerk {
-  ana_ben_and_cy, answer_cards, code_field, directions, heading, last_line, new_kindergartner,
-  read_code, tap, with_no_papers,
+  ana_ben_and_cy, answer_cards, code_field, directions, heading, last_line, name_field,
+  new_kindergartner, read_code, tap, with_no_papers,
 }
 import ./rules/questions { Choice, Question }
 
@@ -179,7 +179,7 @@ fn expect_no_tap_counts_after(tab: BrowserTab, closer: Str) {
 
   // A tap on the name would bring up the keyboard.
   is_on_a_card = tab.count(css("dialog")) > 0
-  control = if is_on_a_card { "Español" } else { "Child’s first name" }
+  control = if is_on_a_card { "Español" } else { name_field }
   tab.click(control)
   expect not tab.is_focused(control)
   wait(1ms)

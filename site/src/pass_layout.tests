@@ -1,6 +1,6 @@
 // How the pass sits on a screen. test/pass_on_paper.py prints it, and measures its type.
 import test_tabs { BrowserTab, css, open_tab, role, wait }
-import ./clerk { ana_ben_and_cy, answer_cards, heading, last_line, tap }
+import ./clerk { ana_ben_and_cy, answer_cards, last_line, name_field, tap }
 import ./rules/questions { Choice }
 
 with test_tabs
@@ -17,7 +17,7 @@ pub fn fullest_family(kind: Fullest) -> BrowserTab {
   tab = open_tab("/")
   for child in 0..4 {
     if child > 0 { tap(tab, ["Add a sibling"]) }
-    tab.type("Child’s first name", "W".repeat(24))
+    tab.type(name_field, "W".repeat(24))
     tap(tab, ["No, new here"])
     if child == 0 and is_zoned { tap(tab, ["The Linden zone"]) }
     if child == 0 and not is_zoned { tap(tab, ["Outside Millbrook", "Yes"]) }
@@ -153,9 +153,9 @@ test "More below shows just while a stop or a line is cut, whatever the screen o
 
 fn one_indoors_and_one_returning() -> BrowserTab {
   tab = open_tab("/")
-  tab.type("Child’s first name", "W".repeat(24))
+  tab.type(name_field, "W".repeat(24))
   tap(tab, ["Don’t know", "Add a sibling", "Yes, returning"])
-  tab.type("Child’s first name", "W".repeat(24))
+  tab.type(name_field, "W".repeat(24))
   tab
 }
 

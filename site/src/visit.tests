@@ -1,8 +1,8 @@
 // The proofs stop at the views. These tests cover which call each control makes, and what's drawn.
 import test_tabs { BrowserTab, css, open_tab }
 import ./clerk {
-  answer_cards, heading, household_notes, last_line, own_notes, read_code, tap, try_code,
-  with_no_papers,
+  answer_cards, heading, household_notes, last_line, name_field, open_tab_with_undo, own_notes,
+  read_code, tap, try_code, with_no_papers,
 }
 import ./onlooker { transcript }
 import ./rules/questions { topic }
@@ -122,10 +122,10 @@ test "each child's number and notes, and the last answer, agree with a paper not
 test "Next family leaves no word or label behind, whichever screen it's tapped on" {
   fresh = transcript(open_tab("/"))
   tab = with_no_papers()
-  tab.type("Child’s first name", "Maya")
+  tab.type(name_field, "Maya")
   answer_cards(tab, [:own_home, :foster_carer])
   tap(tab, ["Add a sibling", "No, new here", "Pre-K", "Not with me"])
-  tab.type("Child’s first name", "Theo")
+  tab.type(name_field, "Theo")
   tap(tab, [each("Theo In progress", "Maya Desk 1", "Starting Pre-K", "Everyone Family plan")])
   tap(tab, ["Next family", "Clear and move on"])
   expect transcript(tab) == fresh
@@ -133,28 +133,24 @@ test "Next family leaves no word or label behind, whichever screen it's tapped o
 
 test "the browser's Undo and Redo don't bring a name to another family or child" {
   set_time_limit(120s)
-  tab = open_tab("/")
-
-  // Only Chromium keeps a field's history, and asking for a layout moves the test there.
-  _ = tab.bounding_box("Child’s first name")
+  tab = open_tab_with_undo()
   tap(tab, ["Yes, returning"])
   taps: List<Str> = each(["Next family"], ["Add a sibling"], ["Remove Maya", "Remove"])
 
   // This sibling takes Maya's place, and so her number.
   if taps.has("Remove") { tap(tab, ["Add a sibling", "Child 1 Desk 1"]) }
-  tab.type("Child’s first name", "Mayas")
+  tab.type(name_field, "Mayas")
   tab.press("backspace")
   tap(tab, taps)
   expect_undo_to_bring_no_name(tab)
 }
 
-test "nor to a child whom a code brings back" {
-  tab = open_tab("/")
-  _ = tab.bounding_box("Child’s first name")
+test "the browser's Undo and Redo don't bring a name to a child whom a code brings back" {
+  tab = open_tab_with_undo()
   tap(tab, ["Yes, returning"])
   typed = read_code(tab)
   tap(tab, ["Next family"])
-  tab.type("Child’s first name", "M")
+  tab.type(name_field, "M")
   tab.press("left")
   tab.press("delete")
   tap(tab, ["Enter a code"])
@@ -164,7 +160,7 @@ test "nor to a child whom a code brings back" {
 
 fn expect_undo_to_bring_no_name(tab: BrowserTab) {
   for keys in List.filled(4, "ctrl+z") + List.filled(4, "ctrl+shift+z") {
-    tab.press_in("Child’s first name", keys)
-    expect tab.value("Child’s first name") == ""
+    tab.press_in(name_field, keys)
+    expect tab.value(name_field) == ""
   }
 }

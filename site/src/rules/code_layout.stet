@@ -32,14 +32,14 @@ pub fn code_size(child_count: Int) -> Int { packed_size(child_count) + check_siz
 
 // A card's choice is never in a code, so it ranks as no answer does.
 table rank(answer: Answer?) -> Int {
-  none => 0
+  none                                       => 0
   some(:chose(:own_home | :temporary_home | :parent | :guardian | :foster_carer)) => 0
-  some(:dont_know(_)) => 1
-  some(:rather_not_say(_)) => 2
+  some(:dont_know(_))                        => 1
+  some(:rather_not_say(_))                   => 2
   some(:chose(:returning | :in_zone | :staff | :pre_k | :in_english)) => 3
   some(:chose(:has_bill | :has_certificate)) => 3
   some(:chose(:new_here | :in_district | :not_staff | :kindergarten | :other_language)) => 4
-  some(:chose(:no_bill | :no_certificate)) => 4
+  some(:chose(:no_bill | :no_certificate))   => 4
   some(:chose(:out_of_town | :grade_school | :at_home)) => 5
 }
 
@@ -83,7 +83,8 @@ fn answers_at(digits: [Int], start: Int, pairs: [Pair; 2]) -> Answers {
 
 fn with_pair(answers: Answers, pair: Pair, digit: Int) -> Answers {
   match pair {
-    :answers(high, low) => with_rank(with_rank(answers, high, digit / low_ranks), low, digit % low_ranks)
+    :answers(high, low) =>
+      with_rank(with_rank(answers, high, digit / low_ranks), low, digit % low_ranks)
     :version_and(low) => with_rank(answers, low, digit % low_ranks)
   }
 }

@@ -1,6 +1,7 @@
 import test_tabs { BrowserTab, css, open_tab, wait }
 import ../clerk {
-  answer_cards, heading, new_kindergartner, read_code, routes_shown, tap, try_code, with_no_papers,
+  answer_cards, heading, name_field, new_kindergartner, read_code, routes_shown, tap, try_code,
+  with_no_papers,
 }
 
 with test_tabs
@@ -129,9 +130,9 @@ fn subject_lines(tab: BrowserTab) -> List<Text> {
 
 test "siblings whom a code brings back unnamed get cards that tell them apart" {
   tab = new_kindergartner()
-  tab.type("Child’s first name", "Ana")
+  tab.type(name_field, "Ana")
   tap(tab, ["Yes, it’s here", "Not with me", "Add a sibling", "No, new here", "Pre-K"])
-  tab.type("Child’s first name", "Ben")
+  tab.type(name_field, "Ben")
   tap(tab, ["Not with me"])
   expect subject_lines(tab) == ["About Ben", "Sobre Ben"]
   tap(tab, [Choice.foster_carer.label, "Continue", "Ana In progress"])
@@ -188,13 +189,13 @@ test "twins' cards each give the number, and the grade only if one was chosen" {
 
 test "spaces alone are no name, and those around a name are left off the tab and the card" {
   tab = open_tab("/")
-  tab.type("Child’s first name", "   ")
+  tab.type(name_field, "   ")
   tap(tab, ["No, new here", "Elsewhere in Millbrook", "Yes, it’s here", "Not with me"])
   expect tab.texts(css(".tab strong")) == ["Child 1"]
   tap(tab, ["Show the card"])
   expect subject_line(tab) == "About this child"
   tap(tab, ["Close without answering"])
-  tab.type("Child’s first name", "  Ana  ")
+  tab.type(name_field, "  Ana  ")
   expect tab.texts(css(".tab strong")) == ["Ana"]
   tap(tab, ["Show the card"])
   expect subject_line(tab) == "About Ana"
@@ -202,7 +203,7 @@ test "spaces alone are no name, and those around a name are left off the tab and
 
 test "a card's top line follows a corrected grade, and a sibling's removal" {
   tab = open_tab("/")
-  tab.type("Child’s first name", "Ana")
+  tab.type(name_field, "Ana")
   tap(tab, ["Yes, returning", "Add a sibling", "No, new here", "The Linden zone", "Pre-K"])
   tap(tab, ["Yes, it’s here", "Not with me", "Show the card"])
   expect subject_line(tab) == "About Child 2, starting Pre-K"

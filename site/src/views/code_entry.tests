@@ -1,7 +1,8 @@
 import test_tabs { BrowserTab, css, open_tab, role }
 import ../clerk {
-  ana_ben_and_cy, answer_cards, code_field, directions, heading, household_notes, new_kindergartner,
-  own_notes, pass_checklist, pass_code, pass_stops, read_code, tap, try_code,
+  ana_ben_and_cy, answer_cards, code_field, directions, heading, household_notes, name_field,
+  new_kindergartner, open_tab_with_undo, own_notes, pass_checklist, pass_code, pass_stops,
+  read_code, tap, try_code,
 }
 import ../onlooker { transcript }
 import ../rules/questions { Choice }
@@ -168,16 +169,13 @@ test "a code can't be entered once there's an answer, a name or a sibling" {
   tab = open_tab("/")
   expect tab.is_visible("Enter a code")
   entry = each("No, new here", "Add a sibling", "a name")
-  if entry == "a name" { tab.type("Child’s first name", "Ana") } else { tap(tab, [entry]) }
+  if entry == "a name" { tab.type(name_field, "Ana") } else { tap(tab, [entry]) }
   expect not tab.is_visible("Enter a code")
 }
 
 test "the browser's Undo and Redo don't bring back a code that was accepted or canceled" {
   set_time_limit(120s)
-  tab = open_tab("/")
-
-  // Only Chromium keeps a field's history, and asking for a layout moves the test there.
-  _ = tab.bounding_box("Enter a code")
+  tab = open_tab_with_undo()
   tap(tab, ["Yes, returning"])
   code = read_code(tab)
   tap(tab, ["Next family", "Enter a code"])

@@ -1,7 +1,7 @@
-import test_tabs { css, open_tab, role, wait }
+import test_tabs { css, open_tab, role }
 import ../clerk {
-  ana_ben_and_cy, answer_cards, go_anyway, heading, new_kindergartner, pass_checklist, pass_code,
-  pass_stops, tap, times_on_screen,
+  ana_ben_and_cy, answer_cards, go_anyway, heading, name_field, new_kindergartner, pass_checklist,
+  pass_code, pass_stops, tap, times_on_screen,
 }
 
 with test_tabs
@@ -99,7 +99,7 @@ test "the pass shares the cards' language, until the next family" {
   tab = new_kindergartner()
   tap(tab, ["Not with me", "Yes, it’s here", "Show the card", "Español"])
   tap(tab, [css(".reply", showing: "vivienda estable"), "Continuar"])
-  tab.type("Child’s first name", "Ana")
+  tab.type(name_field, "Ana")
   tap(tab, ["Add a sibling", "Don’t know", "Family pass"])
   expect tab.attribute(css("dialog"), "lang") == "es"
   code = pass_code(tab)

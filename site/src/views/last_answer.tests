@@ -1,14 +1,13 @@
 import test_tabs { BrowserTab, css, open_tab, wait }
 import ../clerk {
-  answer_cards, directions, go_anyway, has_no_line, heading, household_notes, last_line,
-  new_kindergartner, own_notes, pass_code, tap, times_on_screen, with_no_papers,
+  answer_cards, directions, go_anyway, has_no_line, heading, household_notes, last_line, name_field,
+  new_kindergartner, own_notes, read_code, tap, times_on_screen, try_code, with_no_papers,
 }
 import ../double_taps { double_tap_time }
 import ../onlooker { transcript }
 
 with test_tabs
 
-const name_field = "Child’s first name"
 const first_question = "Has this child been at Linden School before?"
 const here = "Yes, it’s here"
 
@@ -18,13 +17,6 @@ fn finished_kindergartner() -> BrowserTab {
   tab = new_kindergartner()
   tap(tab, [here, here])
   tab
-}
-
-fn read_code(tab: BrowserTab) -> Text {
-  tap(tab, ["Family pass"])
-  code = pass_code(tab)
-  tap(tab, ["Close"])
-  code
 }
 
 test "taking back the first answer leaves the page as it was opened" {
@@ -120,8 +112,7 @@ test "holding back can be taken back, even from indoors" {
 test "entering a code brings up no line" {
   tab = open_tab("/")
   tap(tab, ["Enter a code"])
-  tab.type("Code on the pass", "HAT5-YM52-ZZ6A-2")
-  tap(tab, ["Use this code"])
+  try_code(tab, "HAT5-YM52-ZZ6A-2")
   expect tab.texts(css("[aria-selected=true] strong")) == ["Child 1"]
   expect directions(tab) == "Desk 3, beside the sandbox: Form E-33" and has_no_line(tab)
 }

@@ -92,7 +92,7 @@ test "the erase dialog doesn't tell a temporary home from a long-term one" {
   expect screen_after([:temporary_home], open) == screen_after([:own_home, :parent], open)
 }
 
-test "nor do the notes, once that answer is erased" {
+test "the notes don't tell a temporary home from a long-term one, once that answer is erased" {
   erase: List<Str> = ["Quiet questions Hidden", "Erase the answer about the household"]
   expect screen_after([:temporary_home], erase) == screen_after([:own_home, :parent], erase)
 }

@@ -1,12 +1,10 @@
 import test_tabs { BrowserTab, css, open_tab }
 import ../clerk {
-  answer_cards, heading, household_notes, new_kindergartner, own_notes, pass_stops, read_code, tap,
-  try_code, with_no_papers,
+  answer_cards, heading, household_notes, name_field, new_kindergartner, own_notes, pass_stops,
+  read_code, tap, try_code, with_no_papers,
 }
 
 with test_tabs
-
-const name_field = "Child’s first name"
 
 fn child_tabs(tab: BrowserTab) -> List<Text> {
   tab.texts(css(".tab")).filter(text => text != "Everyone Family plan")
