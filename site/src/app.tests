@@ -1,12 +1,13 @@
 import test_tabs { BrowserTab, css, open_tab, wait }
-import ./clerk { answer_cards, heading, name_field, new_kindergartner, tap }
+import ./clerk { answer_cards, heading, here, name_field, tap }
+import ./families { new_kindergartner }
 
 with test_tabs
 
 test "one question shows at a time, until there's a desk" {
   tab = new_kindergartner()
   expect heading(tab) == "Did you bring a current lease or utility bill in your name?"
-  tap(tab, ["Yes, it’s here", "Yes, it’s here"])
+  tap(tab, [here, here])
   expect heading(tab) == "Desk 3, beside the sandbox"
 }
 

@@ -3,6 +3,9 @@ import test_tabs { BrowserTab, css, open_tab, wait }
 import ./double_taps { double_tap_time }
 import ./rules/questions { Choice }
 
+// The reply about a paper that was brought.
+pub const here = "Yes, it’s here"
+
 pub const name_field = "Child’s first name"
 pub const code_field = "Code on the pass"
 
@@ -24,20 +27,7 @@ pub fn heading(tab: BrowserTab) -> Text { tab.texts(css("main h1")).join(" | ") 
 
 pub fn directions(tab: BrowserTab) -> Text { "{heading(tab)}: {tab.texts(css(".form")).join("")}" }
 
-// Stops at the first of the two questions about papers.
-pub fn new_kindergartner() -> BrowserTab {
-  tab = open_tab("/")
-  tap(tab, ["No, new here", "The Linden zone", "Kindergarten"])
-  tab
-}
-
 pub fn routes_shown(tab: BrowserTab) -> List<Text> { tab.texts(css(".route:not(.out) span")) }
-
-pub fn with_no_papers() -> BrowserTab {
-  tab = new_kindergartner()
-  tap(tab, ["Not with me", "Not with me"])
-  tab
-}
 
 pub fn answer_cards(tab: BrowserTab, choices: [Choice]) {
   tap(tab, ["Show the card"])
@@ -94,16 +84,4 @@ pub fn read_code(tab: BrowserTab) -> Text {
 pub fn try_code(tab: BrowserTab, typed: Str) {
   tab.type(code_field, typed)
   tap(tab, ["Use this code"])
-}
-
-// Ana goes to Desk 3, Ben to Desk 2 and Cy to Desk 1.
-pub fn ana_ben_and_cy() -> BrowserTab {
-  tab = new_kindergartner()
-  tab.type(name_field, "Ana")
-  tap(tab, ["Yes, it’s here", "Yes, it’s here", "Add a sibling"])
-  tab.type(name_field, "Ben")
-  tap(tab, ["No, new here", "Grades 1 to 5", "At school, in English", "Yes, it’s here"])
-  tap(tab, ["Add a sibling", "Yes, returning"])
-  tab.type(name_field, "Cy")
-  tab
 }

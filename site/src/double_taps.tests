@@ -1,15 +1,12 @@
 import test_tabs { BrowserTab, css, open_tab, wait }
-import ./clerk {
-  ana_ben_and_cy, answer_cards, code_field, directions, heading, last_line, name_field,
-  new_kindergartner, read_code, tap, with_no_papers,
-}
+import ./clerk { code_field, directions, heading, here, last_line, name_field, read_code, tap }
+import ./families { ana_ben_and_cy, finished_transfer, new_kindergartner, with_no_papers }
 import ./rules/questions { Choice, Question }
 
 with test_tabs
 
 fn after_the_housing_card(then: [Str]) -> BrowserTab {
-  tab = with_no_papers()
-  answer_cards(tab, [:own_home])
+  tab = with_no_papers(cards: [:own_home])
   tap(tab, ["Close without answering"])
   tap(tab, then)
   tab
@@ -104,7 +101,7 @@ test "the second half of a double tap is never an answer, whatever the first hal
 test "the second half of a double tap takes nothing back, whatever the first half hit" {
   set_time_limit(5m)
   card: List<Str> = ["Birth certificate Not with me", "Don’t know", "Show the card"]
-  result: List<Str> = ["Birth certificate Not with me", "Yes, it’s here"]
+  result: List<Str> = ["Birth certificate Not with me", here]
   sibling: List<Str> = ["Add a sibling", "No, new here"]
   way: List<Str> = each(
     sibling,
@@ -140,10 +137,9 @@ test "the second half of a double tap takes nothing back, whatever the first hal
 
 test "a touch just after the pass closes leaves the result and Take back, and a later one counts" {
   set_time_limit(120s)
-  tab = open_tab("/")
+  tab = finished_transfer()
   tab.resize(768, 1024)
-  tap(tab, ["No, new here", "The Linden zone", "Grades 1 to 5", "At school, in English"])
-  tap(tab, ["Yes, it’s here", "Yes, it’s here", "Family pass"])
+  tap(tab, ["Family pass"])
   note = "Birth certificate Yes, it’s here"
   tab.tap("Close")
   wait(200ms)
@@ -189,10 +185,10 @@ fn expect_no_tap_counts_after(tab: BrowserTab, closer: Str) {
 
 test "no tap changes anything for 0.3 seconds after the pass, a card or a dialog closes" {
   set_time_limit(5m)
-  pass: List<Str> = ["Birth certificate Not with me", "Yes, it’s here", "Family pass"]
+  pass: List<Str> = ["Birth certificate Not with me", here, "Family pass"]
   pass_over_a_question: List<Str> = [
     "Birth certificate Not with me",
-    "Yes, it’s here",
+    here,
     "Coming from The Linden zone",
     "Family pass",
   ]
@@ -237,9 +233,7 @@ test "no tap changes anything for 0.3 seconds after the code's dialog closes" {
 }
 
 test "a double tap on Use this code doesn't turn up the card behind the dialog" {
-  first = new_kindergartner()
-  tap(first, ["Not with me", "Yes, it’s here"])
-  answer_cards(first, [:own_home])
+  first = new_kindergartner(papers: ["Not with me", here], cards: [:own_home])
   tab = open_tab("/", browser: "another tablet")
   tap(tab, ["Enter a code"])
   tab.type(code_field, read_code(first))

@@ -1,6 +1,7 @@
 // How the pass sits on a screen. test/pass_on_paper.py prints it, and measures its type.
 import test_tabs { BrowserTab, css, open_tab, role, wait }
-import ./clerk { ana_ben_and_cy, answer_cards, last_line, name_field, tap }
+import ./clerk { answer_cards, last_line, name_field, tap }
+import ./families { add_finished_transfer, ana_ben_and_cy, finished_transfer }
 import ./rules/questions { Choice }
 
 with test_tabs
@@ -67,14 +68,8 @@ fn warnings(tab: BrowserTab) -> List<Text> {
 }
 
 fn transfers(count: Int) -> BrowserTab {
-  tab = open_tab("/")
-  tap(tab, ["No, new here", "The Linden zone", "Grades 1 to 5", "At school, in English"])
-  tap(tab, ["Yes, it’s here", "Yes, it’s here"])
-  for _ in 1..count {
-    tap(tab, ["Add a sibling", "No, new here", "Grades 1 to 5", "At school, in English"])
-    tap(tab, ["Yes, it’s here"])
-  }
-
+  tab = finished_transfer()
+  for _ in 1..count { add_finished_transfer(tab) }
   tab
 }
 

@@ -1,7 +1,8 @@
 // No screen spells out a card's answer. Each test plays one visit again for every way of answering
 // its cards, and compares what an onlooker gets after each tap.
 import test_tabs { BrowserTab, css, open_tab }
-import ./clerk { answer_cards, forms_own_paper, tap, with_no_papers }
+import ./clerk { answer_cards, forms_own_paper, here, tap }
+import ./families { with_no_papers }
 import ./onlooker { delicate_words_in, transcript }
 import ./rules/languages { Language, paper_in, place_in }
 import ./rules/papers { Paper }
@@ -130,11 +131,8 @@ test "no tap shows on a result, at a desk or indoors, or on the family's plan" {
 
 test "no tap shows when one paper was brought, or the parent held back about them" {
   set_time_limit(5m)
-  (lease, certificate) = each(
-    ("Yes, it’s here", "Not with me"),
-    ("Not with me", "Yes, it’s here"),
-    ("Don’t know", "Rather not say"),
-  )
+  (lease, certificate) =
+    each((here, "Not with me"), ("Not with me", here), ("Don’t know", "Rather not say"))
   expect_no_tap_shows([
     "No, new here",
     "The Linden zone",
@@ -149,7 +147,7 @@ test "no tap shows when one paper was brought, or the parent held back about the
 test "no tap shows on a sibling's screens, from the household's card or the sibling's own" {
   set_time_limit(5m)
   expect_no_tap_shows([
-    "No, new here", "The Linden zone", "Kindergarten", "Not with me", "Yes, it’s here",
+    "No, new here", "The Linden zone", "Kindergarten", "Not with me", here,
     "Add a sibling", "No, new here", "Pre-K", each("Not with me", "Don’t know"),
     tab_of("Child 1"), tab_of("Everyone"),
   ])
@@ -161,8 +159,7 @@ test "no tap shows in a dialog, or while the clerk corrects an answer" {
     "No, new here", "Elsewhere in Millbrook", "Not with me", "Not with me",
     "Quiet questions Hidden", "Erase nothing",
     "Add a sibling", "Next family", "Stay", "Remove Child 2", "Remove",
-    "Birth certificate Not with me", "Yes, it’s here", "Lease or bill Not with me",
-    "Yes, it’s here",
+    "Birth certificate Not with me", here, "Lease or bill Not with me", here,
   ])
 }
 
@@ -170,8 +167,7 @@ test "no tap shows in a dialog, or while the clerk corrects an answer" {
 // child gets one card or two.
 test "no tap shows in the last answer's line, or once that answer is taken back" {
   set_time_limit(5m)
-  then: List<Str> =
-    each(["Not with me"], ["Yes, it’s here", "Add a sibling", "No, new here", "Not with me"])
+  then: List<Str> = each(["Not with me"], [here, "Add a sibling", "No, new here", "Not with me"])
   expect_no_tap_shows(
     ["No, new here", "Elsewhere in Millbrook", "Not with me"] + then + ["Take back"]
   )

@@ -1,6 +1,7 @@
 // The questions stop once the spoken answers make indoors certain, and no sooner.
 import test_tabs { css, open_tab }
-import ./clerk { directions, heading, new_kindergartner, routes_shown, tap }
+import ./clerk { directions, heading, here, routes_shown, tap }
+import ./families { finished_kindergartner, new_child, new_kindergartner }
 
 with test_tabs
 
@@ -17,8 +18,7 @@ test "holding back on the first question leads indoors at once, until it's corre
 }
 
 test "a correction that makes indoors certain brings up no question" {
-  tab = new_kindergartner()
-  tap(tab, ["Yes, it’s here", "Yes, it’s here"])
+  tab = finished_kindergartner()
   expect directions(tab) == "Desk 3, beside the sandbox: Form E-33"
   tap(tab, ["Coming from The Linden zone", "Don’t know"])
   expect heading(tab) == indoors
@@ -28,26 +28,25 @@ test "a correction that makes indoors certain brings up no question" {
 }
 
 test "the questions go on while a card could yet lead to a desk" {
-  tab = open_tab("/")
-  tap(tab, ["No, new here", "Don’t know"])
+  tab = new_child(["Don’t know"])
   expect heading(tab) == "Does anyone at home work for the school district?"
 }
 
 test "holding back on the household's card spares a sibling no spoken question" {
-  tab = new_kindergartner()
-  tap(tab, ["Not with me", "Yes, it’s here", "Show the card", "Rather not say", "Continue"])
+  tab = new_kindergartner(papers: ["Not with me", here])
+  tap(tab, ["Show the card", "Rather not say", "Continue"])
   expect heading(tab) == indoors
   tap(tab, ["Add a sibling", "No, new here"])
   expect heading(tab) == "Which grade is this child starting?"
   tap(tab, ["Pre-K"])
   expect heading(tab) == "Did you bring this child’s birth certificate, with your name on it?"
-  tap(tab, ["Yes, it’s here"])
+  tap(tab, [here])
   expect heading(tab) == indoors
 }
 
 test "one child can go indoors at once while a sibling is asked on, and reaches a desk" {
   tab = open_tab("/")
   tap(tab, ["Don’t know", "Add a sibling", "No, new here", "The Linden zone", "Pre-K"])
-  tap(tab, ["Yes, it’s here", "Yes, it’s here", "Everyone Family plan"])
+  tap(tab, [here, here, "Everyone Family plan"])
   expect tab.texts(css(".stop h3")) == ["Child 1: a private conversation", "Child 2: form E-31"]
 }

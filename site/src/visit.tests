@@ -2,8 +2,9 @@
 import test_tabs { BrowserTab, css, open_tab }
 import ./clerk {
   answer_cards, heading, household_notes, last_line, name_field, open_tab_with_undo, own_notes,
-  read_code, tap, try_code, with_no_papers,
+  read_code, tap, try_code,
 }
+import ./families { with_no_papers }
 import ./onlooker { transcript }
 import ./rules/questions { topic }
 

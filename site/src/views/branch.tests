@@ -1,5 +1,5 @@
 import test_tabs { css, open_tab }
-import ../clerk { routes_shown, tap }
+import ../clerk { here, routes_shown, tap }
 
 with test_tabs
 
@@ -13,7 +13,7 @@ test "the routes shrink with each definite answer, and with no other" {
   expect routes_shown(tab) == five
   tap(tab, ["Don’t know", "Rather not say"])
   expect routes_shown(tab) == five
-  tap(tab, ["Yes, it’s here"])
+  tap(tab, [here])
   expect routes_shown(tab) == ["Staff family", "Out-of-town permit", "Address to follow"]
   expect tab.texts(css("#routes-left")) == ["3 of 12 routes still possible"]
 }

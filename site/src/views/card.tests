@@ -1,8 +1,6 @@
 import test_tabs { BrowserTab, css, open_tab, wait }
-import ../clerk {
-  answer_cards, heading, name_field, new_kindergartner, read_code, routes_shown, tap, try_code,
-  with_no_papers,
-}
+import ../clerk { heading, here, name_field, read_code, routes_shown, tap, try_code }
+import ../families { new_child, new_kindergartner, with_no_papers }
 
 with test_tabs
 
@@ -25,8 +23,7 @@ test "the screen is the same at once, whatever was tapped" {
 }
 
 test "a card settles the desk, and moves no leaf" {
-  tab = with_no_papers()
-  answer_cards(tab, [:own_home, :foster_carer])
+  tab = with_no_papers(cards: [:own_home, :foster_carer])
   expect heading(tab) == "Desk 1, by the flagpole"
   expect routes_shown(tab)
     == ["Kindergarten", "Address to follow", "Other papers", "Records to follow"]
@@ -60,8 +57,7 @@ test "either choice may come first" {
 }
 
 test "three choices come in every order" {
-  tab = with_no_papers()
-  answer_cards(tab, [:own_home])
+  tab = with_no_papers(cards: [:own_home])
   var orders = Set<List<Text>>()
   for _ in 0..100 {
     _ = orders.add(tab.texts(css(".choices button")))
@@ -131,7 +127,7 @@ fn subject_lines(tab: BrowserTab) -> List<Text> {
 test "siblings whom a code brings back unnamed get cards that tell them apart" {
   tab = new_kindergartner()
   tab.type(name_field, "Ana")
-  tap(tab, ["Yes, it’s here", "Not with me", "Add a sibling", "No, new here", "Pre-K"])
+  tap(tab, [here, "Not with me", "Add a sibling", "No, new here", "Pre-K"])
   tab.type(name_field, "Ben")
   tap(tab, ["Not with me"])
   expect subject_lines(tab) == ["About Ben", "Sobre Ben"]
@@ -154,8 +150,7 @@ test "siblings whom a code brings back unnamed get cards that tell them apart" {
 }
 
 test "an only child's card has no number, and siblings with no grade have just theirs" {
-  tab = open_tab("/")
-  tap(tab, ["No, new here", "Elsewhere in Millbrook", "Yes, it’s here", "Not with me"])
+  tab = new_child(["Elsewhere in Millbrook", here, "Not with me"])
   expect subject_lines(tab) == ["About this child", "Sobre este menor"]
   tap(tab, ["Close without answering", "Add a sibling", "No, new here", "Not with me"])
   expect subject_lines(tab) == ["About Child 2", "Sobre Menor 2"]
@@ -171,8 +166,7 @@ test "twins' cards each give the number, and the grade only if one was chosen" {
     ("Don’t know", "", ""),
     ("Rather not say", "", ""),
   )
-  tab = open_tab("/")
-  tap(tab, ["No, new here", "The Linden zone", reply])
+  tab = new_child(["The Linden zone", reply])
   is_asked_about_lessons = tab.is_visible(Question.schooling.prompt)
   lessons: List<Str> = if is_asked_about_lessons { ["At school, in English"] } else { [] }
   tap(tab, lessons + ["Not with me", "Not with me", "Add a sibling", "No, new here", reply])
@@ -190,7 +184,7 @@ test "twins' cards each give the number, and the grade only if one was chosen" {
 test "spaces alone are no name, and those around a name are left off the tab and the card" {
   tab = open_tab("/")
   tab.type(name_field, "   ")
-  tap(tab, ["No, new here", "Elsewhere in Millbrook", "Yes, it’s here", "Not with me"])
+  tap(tab, ["No, new here", "Elsewhere in Millbrook", here, "Not with me"])
   expect tab.texts(css(".tab strong")) == ["Child 1"]
   tap(tab, ["Show the card"])
   expect subject_line(tab) == "About this child"
@@ -205,7 +199,7 @@ test "a card's top line follows a corrected grade, and a sibling's removal" {
   tab = open_tab("/")
   tab.type(name_field, "Ana")
   tap(tab, ["Yes, returning", "Add a sibling", "No, new here", "The Linden zone", "Pre-K"])
-  tap(tab, ["Yes, it’s here", "Not with me", "Show the card"])
+  tap(tab, [here, "Not with me", "Show the card"])
   expect subject_line(tab) == "About Child 2, starting Pre-K"
   tap(tab, ["Close without answering", "Starting Pre-K", "Kindergarten", "Show the card"])
   expect subject_line(tab) == "About Child 2, starting Kindergarten"

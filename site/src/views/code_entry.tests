@@ -1,9 +1,9 @@
 import test_tabs { BrowserTab, css, open_tab, role }
 import ../clerk {
-  ana_ben_and_cy, answer_cards, code_field, directions, heading, household_notes, name_field,
-  new_kindergartner, open_tab_with_undo, own_notes, pass_checklist, pass_code, pass_stops,
-  read_code, tap, try_code,
+  answer_cards, code_field, directions, heading, here, household_notes, name_field,
+  open_tab_with_undo, own_notes, pass_checklist, pass_code, pass_stops, read_code, tap, try_code,
 }
+import ../families { ana_ben_and_cy, new_child, new_kindergartner }
 import ../onlooker { transcript }
 import ../rules/questions { Choice }
 
@@ -63,11 +63,10 @@ test "a wrong or empty code is refused and stays in the field, and Cancel leaves
 }
 
 fn code_for_the_first(count: Int) -> Text {
-  tab = open_tab("/")
-  tap(tab, ["No, new here", "The Linden zone", "Grades 1 to 5", "At home, or not in school"])
-  tap(tab, ["Yes, it’s here", "Yes, it’s here", "Add a sibling", "Yes, returning"])
+  tab = new_child(["The Linden zone", "Grades 1 to 5", "At home, or not in school", here, here])
+  tap(tab, ["Add a sibling", "Yes, returning"])
   for _ in 2..count {
-    tap(tab, ["Add a sibling", "No, new here", "Kindergarten", "Yes, it’s here"])
+    tap(tab, ["Add a sibling", "No, new here", "Kindergarten", here])
   }
 
   read_code(tab)
@@ -128,8 +127,8 @@ test "a card's answer changes the pass but not its code, so the card comes up af
     (Choice.own_home.label, "Desk 3, beside the sandbox | Child 1: form E-33"),
     ("Rather not say", "Indoors, in the Welcome Room | Child 1: a private conversation"),
   ] {
-    tab = new_kindergartner()
-    tap(tab, ["Not with me", "Yes, it’s here", "Show the card", reply, "Continue"])
+    tab = new_kindergartner(papers: ["Not with me", here])
+    tap(tab, ["Show the card", reply, "Continue"])
     expect tab.is_visible("Quiet questions Hidden")
     tap(tab, ["Family pass"])
     expect pass_stops(tab).join(" | ") == stop
@@ -151,9 +150,7 @@ test "a card's answer changes the pass but not its code, so the card comes up af
 }
 
 test "a “Don’t know” comes back, and correcting it gives a new pass" {
-  tab = open_tab("/")
-  tap(tab, ["No, new here", "The Linden zone", "Don’t know", "At school, in English"])
-  tap(tab, ["Yes, it’s here", "Yes, it’s here"])
+  tab = new_child(["The Linden zone", "Don’t know", "At school, in English", here, here])
   code = read_code(tab)
   tap(tab, ["Next family", "Enter a code"])
   try_code(tab, code)
@@ -190,8 +187,7 @@ test "the browser's Undo and Redo don't bring back a code that was accepted or c
 }
 
 test "a code brings back what was held back aloud, and neither the cards nor their language" {
-  tab = open_tab("/")
-  tap(tab, ["No, new here", "Outside Millbrook", "Yes", "Rather not say", "Don’t know"])
+  tab = new_child(["Outside Millbrook", "Yes", "Rather not say", "Don’t know"])
   answer_cards(tab, [:own_home, :parent])
   tap(tab, ["Add a sibling", "Rather not say", "Family pass"])
   expect tab.texts(css(".stops p")) == ["Child 2: a private conversation", "Child 1: form E-42"]

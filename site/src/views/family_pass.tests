@@ -1,8 +1,8 @@
 import test_tabs { css, open_tab, role }
 import ../clerk {
-  ana_ben_and_cy, answer_cards, go_anyway, heading, name_field, new_kindergartner, pass_checklist,
-  pass_code, pass_stops, tap, times_on_screen,
+  go_anyway, heading, here, name_field, pass_checklist, pass_code, pass_stops, tap, times_on_screen,
 }
+import ../families { ana_ben_and_cy, new_child, new_kindergartner }
 
 with test_tabs
 
@@ -26,18 +26,14 @@ test "the pass has the stops in the plan's order, and one checklist in the tabs'
 }
 
 test "the staff badge is listed once, and only when some child's form needs it" {
-  tab = open_tab("/")
-  tap(tab, ["No, new here", "Outside Millbrook", "Yes", "Yes, it’s here", "Not with me"])
-  answer_cards(tab, [:guardian])
+  tab = new_child(["Outside Millbrook", "Yes", here, "Not with me"], cards: [:guardian])
   tap(tab, ["Family pass"])
   ward: List<Text> = ["Child 1", "Vaccination record", "Any official paper that names the child"]
   expect pass_stops(tab) == ["Desk 3, beside the sandbox", "Child 1: form E-32"]
   expect pass_checklist(tab) == ["Household", "Your photo ID", "Lease or utility bill"] + ward
 
   tap(tab, ["Close"])
-  for _ in 0..2 {
-    tap(tab, ["Add a sibling", "No, new here", "Yes, it’s here"])
-  }
+  for _ in 0..2 { tap(tab, ["Add a sibling", "No, new here", here]) }
 
   tap(tab, ["Family pass"])
   expect pass_stops(tab) == [
@@ -96,8 +92,8 @@ test "Close and Escape return to where the clerk was" {
 }
 
 test "the pass shares the cards' language, until the next family" {
-  tab = new_kindergartner()
-  tap(tab, ["Not with me", "Yes, it’s here", "Show the card", "Español"])
+  tab = new_kindergartner(papers: ["Not with me", here])
+  tap(tab, ["Show the card", "Español"])
   tap(tab, [css(".reply", showing: "vivienda estable"), "Continuar"])
   tab.type(name_field, "Ana")
   tap(tab, ["Add a sibling", "Don’t know", "Family pass"])

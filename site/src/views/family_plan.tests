@@ -1,15 +1,16 @@
 import test_tabs { BrowserTab, css, open_tab, role }
-import ../clerk { address_line, answer_cards, child_line, heading, new_kindergartner, tap }
+import ../clerk { address_line, child_line, heading, here, tap }
+import ../families { add_finished_transfer, finished_kindergartner, new_kindergartner }
 
 with test_tabs
 
 fn open_plan(tab: BrowserTab) { tap(tab, [css(".tab strong", text: "Everyone")]) }
 
 test "children who share a desk share a stop, and indoors comes first" {
-  tab = new_kindergartner()
-  tap(tab, ["Yes, it’s here", "Yes, it’s here", "Add a sibling", "Yes, returning"])
-  tap(tab, ["Add a sibling", "No, new here", "Pre-K", "Yes, it’s here"])
-  tap(tab, ["Add a sibling", "No, new here", "Grades 1 to 5", "Don’t know", "Yes, it’s here"])
+  tab = finished_kindergartner()
+  tap(tab, ["Add a sibling", "Yes, returning"])
+  tap(tab, ["Add a sibling", "No, new here", "Pre-K", here])
+  tap(tab, ["Add a sibling", "No, new here", "Grades 1 to 5", "Don’t know", here])
   open_plan(tab)
   expect heading(tab) == "4 children, 3 stops"
   expect tab.texts(css(".stop h2, .stop h3")) == [
@@ -28,11 +29,9 @@ test "children who share a desk share a stop, and indoors comes first" {
 }
 
 test "the plan lists a paper that was held back for each new child who needs it" {
-  tab = new_kindergartner()
-  tap(tab, ["Don’t know", "Rather not say"])
-  answer_cards(tab, [:own_home, :parent])
-  tap(tab, ["Add a sibling", "No, new here", "Grades 1 to 5", "At school, in English"])
-  tap(tab, ["Yes, it’s here", "Add a sibling", "Yes, returning"])
+  tab = new_kindergartner(papers: ["Don’t know", "Rather not say"], cards: [:own_home, :parent])
+  add_finished_transfer(tab)
+  tap(tab, ["Add a sibling", "Yes, returning"])
   open_plan(tab)
   expect tab.texts(css(".stop h2, .stop h3, .stop p")) == [
     "Desk 1, by the flagpole",

@@ -1,23 +1,17 @@
 import test_tabs { BrowserTab, css, open_tab, wait }
 import ../clerk {
-  answer_cards, directions, go_anyway, has_no_line, heading, household_notes, last_line, name_field,
-  new_kindergartner, own_notes, read_code, tap, times_on_screen, try_code, with_no_papers,
+  answer_cards, directions, go_anyway, has_no_line, heading, here, household_notes, last_line,
+  name_field, own_notes, read_code, tap, times_on_screen, try_code,
 }
 import ../double_taps { double_tap_time }
+import ../families { finished_kindergartner, new_child, new_kindergartner, with_no_papers }
 import ../onlooker { transcript }
 
 with test_tabs
 
 const first_question = "Has this child been at Linden School before?"
-const here = "Yes, it’s here"
 
 fn routes_left(tab: BrowserTab) -> List<Text> { tab.texts(css("#routes-left")) }
-
-fn finished_kindergartner() -> BrowserTab {
-  tab = new_kindergartner()
-  tap(tab, [here, here])
-  tab
-}
 
 test "taking back the first answer leaves the page as it was opened" {
   tab = open_tab("/")
@@ -33,8 +27,7 @@ test "taking back the first answer leaves the page as it was opened" {
 }
 
 test "a name that's typed after an answer leaves the line, and outlasts the answer" {
-  tab = open_tab("/")
-  tap(tab, ["No, new here", "The Linden zone", "Pre-K"])
+  tab = new_child(["The Linden zone", "Pre-K"])
   expect heading(tab) == "Did you bring a current lease or utility bill in your name?"
   expect last_line(tab) == "Last answer (Starting): Pre-K"
   tab.type(name_field, "Ana")
@@ -179,8 +172,7 @@ test "after the cards, Take back goes to before the answer that it names, and th
 }
 
 test "Take back keeps what was tapped on a card before that answer" {
-  tab = with_no_papers()
-  answer_cards(tab, [:own_home, :foster_carer])
+  tab = with_no_papers(cards: [:own_home, :foster_carer])
   tap(tab, ["Birth certificate Not with me", here])
   expect tab.is_visible("E-33")
   tap(tab, ["Take back"])

@@ -1,14 +1,12 @@
-import test_tabs { css, wait }
-import ../clerk {
-  answer_cards, heading, household_notes, new_kindergartner, own_notes, tap, with_no_papers,
-}
+import test_tabs { BrowserTab, css, wait }
+import ../clerk { answer_cards, heading, here, household_notes, own_notes, tap }
+import ../families { finished_kindergartner, new_kindergartner, with_no_papers }
 import ../rules/questions { Choice }
 
 with test_tabs
 
 test "the notes list what was said aloud, and nothing from a card" {
-  tab = with_no_papers()
-  answer_cards(tab, [:own_home, :guardian])
+  tab = with_no_papers(cards: [:own_home, :guardian])
   expect own_notes(tab)
     == ["At Linden before No, new here", "Starting Kindergarten", "Birth certificate Not with me"]
   expect household_notes(tab) == ["Coming from The Linden zone", "Lease or bill Not with me"]
@@ -24,8 +22,8 @@ test "a reopened question marks its answer, and keeping that changes nothing" {
 }
 
 test "a changed answer brings up only the questions that it makes necessary" {
-  tab = new_kindergartner()
-  tap(tab, ["Yes, it’s here", "Yes, it’s here", "Coming from The Linden zone", "Outside Millbrook"])
+  tab = finished_kindergartner()
+  tap(tab, ["Coming from The Linden zone", "Outside Millbrook"])
   expect heading(tab) == "Does anyone at home work for the school district?"
   tap(tab, ["No"])
   expect tab.is_visible("E-43")
@@ -33,14 +31,13 @@ test "a changed answer brings up only the questions that it makes necessary" {
 
 test "papers that turn up make the card unnecessary" {
   tab = with_no_papers()
-  tap(tab, ["Lease or bill Not with me", "Yes, it’s here"])
-  tap(tab, ["Birth certificate Not with me", "Yes, it’s here"])
+  tap(tab, ["Lease or bill Not with me", here])
+  tap(tab, ["Birth certificate Not with me", here])
   expect tab.is_visible("E-33")
 }
 
 test "a wrong tap on one card can be erased, without asking the other again" {
-  tab = with_no_papers()
-  answer_cards(tab, [:own_home, :foster_carer])
+  tab = with_no_papers(cards: [:own_home, :foster_carer])
   tap(tab, ["Quiet questions Hidden", "Erase nothing"])
   expect tab.is_visible("E-12")
   tap(tab, ["Quiet questions Hidden", "Erase the answer about Child 1"])
@@ -61,8 +58,7 @@ test "every reply can be erased, and its card then comes up again" {
 
 // If the line stayed, it would show that this card hadn't come up.
 test "erasing a card that never came up only takes away the last answer's line" {
-  tab = with_no_papers()
-  answer_cards(tab, [:temporary_home])
+  tab = with_no_papers(cards: [:temporary_home])
   before = tab.texts(css("body"))[0]
   line = "Last answer (Birth certificate): Not with me Take back "
   expect before.contains(line)
@@ -71,28 +67,21 @@ test "erasing a card that never came up only takes away the last answer's line" 
 }
 
 test "a sibling's notes offer the household's card once it bears on the sibling" {
-  tab = with_no_papers()
-  answer_cards(tab, [:temporary_home])
+  tab = with_no_papers(cards: [:temporary_home])
   tap(tab, ["Add a sibling", "No, new here", "Pre-K"])
   expect not tab.is_visible("Quiet questions Hidden")
-  tap(tab, ["Yes, it’s here"])
+  tap(tab, [here])
   expect tab.is_visible("Quiet questions Hidden")
 }
 
-fn screen_after(cards: [Choice], labels: [Str]) -> Text {
-  tab = with_no_papers()
-  answer_cards(tab, cards)
-  tap(tab, labels)
-  tab.texts(css("aside, dialog")).join("\n")
-}
+fn notes_and_dialog(tab: BrowserTab) -> Text { tab.texts(css("aside, dialog")).join("\n") }
 
-test "the erase dialog doesn't tell a temporary home from a long-term one" {
-  open: List<Str> = ["Quiet questions Hidden"]
-  expect screen_after([:temporary_home], open).contains("Erase the answer about the household")
-  expect screen_after([:temporary_home], open) == screen_after([:own_home, :parent], open)
-}
-
-test "the notes don't tell a temporary home from a long-term one, once that answer is erased" {
-  erase: List<Str> = ["Quiet questions Hidden", "Erase the answer about the household"]
-  expect screen_after([:temporary_home], erase) == screen_after([:own_home, :parent], erase)
+test "the erase dialog doesn't tell a temporary home from a long-term one, and nor do the notes" {
+  temporary = with_no_papers(cards: [:temporary_home])
+  long_term = with_no_papers(cards: [:own_home, :parent])
+  for tab in [temporary, long_term] { tap(tab, ["Quiet questions Hidden"]) }
+  expect notes_and_dialog(temporary).contains("Erase the answer about the household")
+  expect notes_and_dialog(temporary) == notes_and_dialog(long_term)
+  for tab in [temporary, long_term] { tap(tab, ["Erase the answer about the household"]) }
+  expect notes_and_dialog(temporary) == notes_and_dialog(long_term)
 }

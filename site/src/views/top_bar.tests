@@ -1,7 +1,10 @@
 import test_tabs { BrowserTab, css, open_tab }
 import ../clerk {
-  answer_cards, heading, household_notes, name_field, new_kindergartner, own_notes, pass_stops,
-  read_code, tap, try_code, with_no_papers,
+  answer_cards, heading, here, household_notes, name_field, own_notes, pass_stops, read_code, tap,
+  try_code,
+}
+import ../families {
+  add_finished_transfer, finished_kindergartner, new_kindergartner, with_no_papers,
 }
 
 with test_tabs
@@ -11,10 +14,9 @@ fn child_tabs(tab: BrowserTab) -> List<Text> {
 }
 
 fn two_children() -> BrowserTab {
-  tab = new_kindergartner()
+  tab = finished_kindergartner()
   tab.type(name_field, "Maya")
-  tap(tab, ["Yes, it’s here", "Yes, it’s here", "Add a sibling"])
-  tap(tab, ["No, new here", "Grades 1 to 5", "At school, in English", "Yes, it’s here"])
+  add_finished_transfer(tab)
   tab
 }
 
@@ -27,9 +29,8 @@ test "a sibling starts with the household's answers, and none of the child's" {
 }
 
 test "the household's card isn't shown twice, and doesn't shorten what a sibling is asked aloud" {
-  tab = with_no_papers()
-  answer_cards(tab, [:temporary_home])
-  tap(tab, ["Add a sibling", "No, new here", "Pre-K", "Yes, it’s here"])
+  tab = with_no_papers(cards: [:temporary_home])
+  tap(tab, ["Add a sibling", "No, new here", "Pre-K", here])
   expect tab.is_visible("E-22")
 }
 
@@ -65,8 +66,8 @@ test "removing a child moves the later numbers down, so the pass and its code ag
   tab = open_tab("/")
   tab.type(name_field, "Cy")
   tap(tab, ["Yes, returning", "Add a sibling", "No, new here", "The Linden zone", "Kindergarten"])
-  tap(tab, ["Yes, it’s here", "Yes, it’s here"])
-  tap(tab, ["Add a sibling", "No, new here", "Pre-K", "Yes, it’s here"])
+  tap(tab, [here, here])
+  tap(tab, ["Add a sibling", "No, new here", "Pre-K", here])
   tap(tab, ["Cy Desk 1", "Remove Cy", "Remove"])
   expect child_tabs(tab) == ["Child 1 Desk 3", "Child 2 Desk 3"]
   if each(false, true) {
@@ -104,8 +105,7 @@ test "leaving a family with an unfinished child asks first" {
 }
 
 test "a sibling's name and card are the sibling's alone, even when the card is erased" {
-  tab = with_no_papers()
-  answer_cards(tab, [:own_home, :foster_carer])
+  tab = with_no_papers(cards: [:own_home, :foster_carer])
   tap(tab, ["Add a sibling", "No, new here", "Pre-K", "Not with me"])
   tab.type(name_field, "Theo")
   tap(tab, ["Show the card"])
@@ -132,7 +132,7 @@ test "Next family asks first about a name alone, but not about an answer that wa
 test "the household's answers outlast the sibling for whom they were given" {
   tab = open_tab("/")
   tap(tab, ["Yes, returning", "Add a sibling", "No, new here", "The Linden zone", "Kindergarten"])
-  tap(tab, ["Yes, it’s here", "Yes, it’s here", "Remove Child 2", "Remove"])
+  tap(tab, [here, here, "Remove Child 2", "Remove"])
   expect child_tabs(tab) == ["Child 1 Desk 1"] and tab.is_visible("E-11")
   expect household_notes(tab) == ["Coming from The Linden zone", "Lease or bill Yes, it’s here"]
   tap(tab, ["Add a sibling", "No, new here"])
