@@ -18,6 +18,13 @@ fn replies_to(question: Question) -> List<Text> {
 // A form's own paper is part of the directions, but only on the result that gives that form.
 fn without_directions(tab: BrowserTab) -> Text {
   var text = transcript(tab)
+
+  // Any desk or form is blanked below, so an only child's result mustn't give a second of either.
+  if tab.count(css(".tab")) == 1 and tab.count(css(".form")) == 1 {
+    desks = Desk.all.count(desk => text.contains("esk {desk.number}") or text.contains(desk.place))
+    expect desks == 1 and Route.all.count(route => text.contains(route.form)) == 1
+  }
+
   if forms_own_paper(tab) is some(paper) {
     text = text.replace("{paper}\n", "").replace("{paper} ", "")
   }
@@ -111,6 +118,11 @@ test "an onlooker would notice a card's words, and a screen reader's labels" {
   }
 }
 
+test "an onlooker who ignores the directions still reads the papers" {
+  tab = with_no_papers(cards: [:own_home, :parent])
+  expect without_directions(tab).contains("Any official paper that names the child")
+}
+
 // There's a child here for each desk, so that the plan of each route that a card settles is
 // compared with an ordinary one's. The last child's ordinary route is never known.
 test "no tap shows on a result, at a desk or indoors, or on the family's plan" {
@@ -119,6 +131,7 @@ test "no tap shows on a result, at a desk or indoors, or on the family's plan" {
     ["The Linden zone", "Grades 1 to 5", "At home, or not in school"],
     ["The Linden zone", "Grades 1 to 5", "At school, in English"],
     ["The Linden zone", "Pre-K"],
+    ["The Linden zone", "Kindergarten"],
     ["Outside Millbrook", "Yes"],
     ["Outside Millbrook", "Don’t know"],
   )

@@ -1,7 +1,5 @@
-import test_tabs { BrowserTab, css, open_tab }
-import ../clerk {
-  address_line, answer_cards, child_line, directions, heading, here, papers_shown, tap,
-}
+import test_tabs { open_tab }
+import ../clerk { address_line, answer_cards, child_line, directions, here, papers_shown, tap }
 import ../families { new_child, new_kindergartner, with_no_papers }
 
 with test_tabs
@@ -93,23 +91,6 @@ test "a family that holding back sends indoors gets no form and no list" {
   tab = new_kindergartner(papers: ["Rather not say", here], cards: [:temporary_home])
   expect directions(tab) == "Let’s finish this indoors.: "
   expect papers_shown(tab).is_empty()
-}
-
-fn all_but_the_directions(tab: BrowserTab) -> Text {
-  (title, form) = (heading(tab), tab.texts(css(".form"))[0])
-  (desk, _) = title.cut(',')
-  tab.texts(css("body"))[0].replace(title, "").replace(desk, "").replace(form, "")
-}
-
-test "apart from the desk and the form, a result reads the same whatever was tapped" {
-  usual = all_but_the_directions(with_no_papers(cards: [:own_home, :parent]))
-  expect usual.contains("Any official paper that names the child")
-  expect all_but_the_directions(with_no_papers(cards: [:temporary_home])) == usual
-  expect all_but_the_directions(with_no_papers(cards: [:own_home, :guardian])) == usual
-  expect all_but_the_directions(with_no_papers(cards: [:own_home, :foster_carer])) == usual
-  for word in ["custody", "guardian", "foster", "court order", "temporary", "housing", "shelter"] {
-    expect not usual.lower_ascii().contains(word)
-  }
 }
 
 test "when several routes remain, there's a private conversation and no form" {
