@@ -17,8 +17,7 @@ def faults(browser, address):
         tap(browser, switch)
         assert browser.evaluate(f"{LINE}.textContent").startswith(start)
         for width, height in [(1024, 768), (768, 1024), (360, 740)]:
-            browser.call("Emulation.setDeviceMetricsOverride", width=width, height=height,
-                         deviceScaleFactor=1, mobile=False)
+            browser.resize(width, height)
             size = browser.evaluate(f"parseFloat(getComputedStyle({LINE}).fontSize)")
             if size < 16:
                 yield f"FAILED: “{start}…” has type of {size} pixels at {width} by {height}"

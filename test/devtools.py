@@ -44,6 +44,10 @@ class Browser:
         reply = self.call("Runtime.evaluate", expression=script, returnByValue=True, awaitPromise=True)
         return reply["result"].get("value")
 
+    def resize(self, width, height, mobile=False):
+        self.call("Emulation.setDeviceMetricsOverride", width=width, height=height,
+                  deviceScaleFactor=1, mobile=mobile)
+
     def wait_until(self, condition):
         while not self.evaluate(f"Boolean({condition})"):
             time.sleep(0.05)

@@ -26,8 +26,7 @@ def touch(browser, point, when):
 
 
 def faults(browser, address):
-    browser.call("Emulation.setDeviceMetricsOverride", width=768, height=1024,
-                 deviceScaleFactor=1, mobile=True)
+    browser.resize(768, 1024, mobile=True)
     browser.call("Emulation.setTouchEmulationEnabled", enabled=True)
     browser.call("Page.navigate", url=address)
     tap(browser, "No, new here", "Elsewhere", "Yes", "Not with me", "Show the card", "I do", "Continue")

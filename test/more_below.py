@@ -15,8 +15,7 @@ LOWEST_LINE = """Math.max(...[...document.querySelectorAll('.stops li, .checklis
 
 
 def text_at(browser, height):
-    browser.call("Emulation.setDeviceMetricsOverride", width=768, height=height,
-                 deviceScaleFactor=1, mobile=False)
+    browser.resize(768, height)
     for _ in range(5):
         browser.evaluate("new Promise(done => requestAnimationFrame(() => setTimeout(done)))")
     return browser.evaluate("document.body.innerText")

@@ -31,8 +31,7 @@ def enter_longest_family(browser):
 
 def faults_on_screen(browser):
     for width, height in [(1024, 768), (768, 1024)]:
-        browser.call("Emulation.setDeviceMetricsOverride", width=width, height=height,
-                     deviceScaleFactor=1, mobile=False)
+        browser.resize(width, height)
         smallest = browser.evaluate(SMALLEST_TYPE)
         if smallest < 16:
             yield f"has type of {smallest} pixels at {width} by {height}"
