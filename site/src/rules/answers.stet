@@ -71,6 +71,13 @@ pub fn Answers.spoken(self) -> Answers {
   }
 }
 
+// Whether the two are the same aloud, whatever was tapped on the cards.
+pub spec fn Answers.said_the_same(self, other: Answers) -> Bool {
+  every question: Question {
+    question.is_delicate or @get(question) == other.get(question)
+  }
+}
+
 pub fn Answers.without(self, erased: Question) -> Answers {
   claim every question: Question {
     result.get(question) == if question == erased { none } else { @get(question) }

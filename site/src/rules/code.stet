@@ -2,7 +2,6 @@
 import ./check_digits { a_slip_is_noticed, base, has_one_wrong, has_two_swapped, with_check }
 import ./code_layout { child_start, code_size, digit_at, end_mark, packed, packed_size, unpacked }
 import ./family { Family }
-import ./questions { Question }
 
 const alphabet = "23456789ABCDEFGHJKMNPQRSTUVWXYZ"
 const group_size = 4
@@ -82,18 +81,8 @@ fn symbols_of(family: Family) -> List<u8> {
   with_check(packed(family)).map(digit => alphabet[digit])
 }
 
-// Whether two families have as many children, who have said the same aloud, in the same order.
-pub spec fn said_the_same(one: Family, other: Family) -> Bool {
-  one.children.size == other.children.size and every child in 0..one.children.size {
-    every question: Question {
-      question.is_delicate
-        or one.answers_for(child).get(question) == other.answers_for(child).get(question)
-    }
-  }
-}
-
 pub proof fn the_code_depends_only_on_what_was_said(one: Family, other: Family) {
-  require said_the_same(one, other)
+  require one.said_the_same(other)
   claim symbols_of(one) == symbols_of(other)
   claim code_of(one) == code_of(other)
 
@@ -102,7 +91,7 @@ pub proof fn the_code_depends_only_on_what_was_said(one: Family, other: Family) 
 
 pub proof fn a_code_brings_back_what_was_said(family: Family, typed: Str) {
   require symbols_in(typed) == symbols_in(code_of(family))
-  claim family_in(typed) is some(restored) and said_the_same(restored, family)
+  claim family_in(typed) is some(restored) and restored.said_the_same(family)
 
   spec digits = digits_in(symbols_in(typed))
   unpacking_undoes_packing(family, digits)
@@ -112,7 +101,7 @@ pub proof fn a_code_brings_back_what_was_said(family: Family, typed: Str) {
 proof fn unpacking_undoes_packing(family: Family, digits: [Int]) {
   require digits.size == code_size(family.children.size) and digits.size <= Size.max_items()
   require every at in 0..child_start(family.children.size) { digits[at] == digit_at(family, at) }
-  claim said_the_same(unpacked(digits), family)
+  claim unpacked(digits).said_the_same(family)
 }
 
 pub proof fn a_slip_is_refused(family: Family, typed: Str, at: Int) {

@@ -128,18 +128,15 @@ pub fn Family.rename(edit self, child: Int, name: Str) {
   @children[child].name = name
 }
 
-// Whether two families have said the same aloud, whichever cards they answered and however.
-pub spec fn differ_only_in_taps(one: Family, other: Family) -> Bool {
-  look_alike(one.household, other.household)
-    and one.children.size == other.children.size
-    and every position, child in one.children {
-      child.name == other.children[position].name
-        and look_alike(child.own, other.children[position].own)
-    }
+// Whether two families have as many children, who have said the same aloud, in the same order.
+pub spec fn Family.said_the_same(self, other: Family) -> Bool {
+  @children.size == other.children.size and every position in 0..@children.size {
+    @answers_for(position).said_the_same(other.answers_for(position))
+  }
 }
 
-spec fn look_alike(one: Answers, other: Answers) -> Bool {
-  every question: Question {
-    question.is_delicate or one.get(question) == other.get(question)
-  }
+// The same, and with the same names, so that only the cards can differ.
+pub spec fn differ_only_in_taps(one: Family, other: Family) -> Bool {
+  one.said_the_same(other)
+    and every position, child in one.children { child.name == other.children[position].name }
 }

@@ -99,10 +99,7 @@ proof fn can_settle_invents_nothing(answers: Answers, questions: [Question]) {
 proof fn useless_alone_is_useless_together(answers: Answers, tapped: Answers) {
   require not can_narrow(answers, :housing) and not can_narrow(answers, :custody)
   require adds_to(tapped, answers)
-  require every question: Question {
-    question.is_delicate or tapped.get(question) == answers.get(question)
-  }
-
+  require tapped.said_the_same(answers)
   claim every route: Route { route.is_open(tapped) or not route.is_open(answers) }
 
   prove answers.has(:housing) or not rules_out(answers, :own_home)

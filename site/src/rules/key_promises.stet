@@ -47,10 +47,7 @@ pub proof fn a_card_that_rules_nothing_out_is_never_shown(answers: Answers, ques
 
 // Two families who have said the same things aloud are asked the same thing aloud next.
 pub proof fn cards_never_change_what_is_asked_aloud(one: Answers, other: Answers) {
-  require every question: Question {
-    question.is_delicate or one.get(question) == other.get(question)
-  }
-
+  require one.said_the_same(other)
   require next_step(one) is :ask_aloud(_)
   claim next_step(other) == next_step(one)
 }

@@ -110,10 +110,7 @@ pub proof fn holding_back_elsewhere_adds_no_paper(
 
 // Two children who said the same aloud and are given the same form are asked for the same papers.
 pub proof fn one_form_has_one_list(one: Answers, other: Answers, route: Route) {
-  require every question: Question {
-    question.is_delicate or one.get(question) == other.get(question)
-  }
-
+  require one.said_the_same(other)
   claim papers_for(one, route) == papers_for(other, route)
 
   filter_same(
@@ -159,10 +156,7 @@ pub proof fn the_form_at_desk_4_is_settled_aloud(
   mine: Route,
   theirs: Route,
 ) {
-  require every question: Question {
-    question.is_delicate or one.get(question) == other.get(question)
-  }
-
+  require one.said_the_same(other)
   require next_step(one) == :go_to_desk(mine) and next_step(other) == :go_to_desk(theirs)
   claim if mine.desk.number == 4 and theirs.desk.number == 4 { mine == theirs }
 }
