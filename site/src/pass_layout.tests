@@ -16,17 +16,17 @@ pub table Fullest        | stops: Int | boxes: Int {
 pub fn fullest_family(kind: Fullest) -> BrowserTab {
   is_zoned = kind is not :most_for_the_household
   tab = open_tab("/")
-  for child in 0..4 {
-    if child > 0 { tap(tab, ["Add a sibling"]) }
+  for position in 0..4 {
+    if position > 0 { tap(tab, ["Add a sibling"]) }
     tab.type(name_field, "W".repeat(24))
     tap(tab, ["No, new here"])
-    if child == 0 and is_zoned { tap(tab, ["The Linden zone"]) }
-    if child == 0 and not is_zoned { tap(tab, ["Outside Millbrook", "Yes"]) }
+    if position == 0 and is_zoned { tap(tab, ["The Linden zone"]) }
+    if position == 0 and not is_zoned { tap(tab, ["Outside Millbrook", "Yes"]) }
     if is_zoned {
       tap(tab, ["Grades 1 to 5", "At school, in another language"])
     }
 
-    if child == 0 {
+    if position == 0 {
       tap(tab, ["Don’t know", "Don’t know"])
       answer_cards(tab, [:own_home, :parent])
     } else if kind is :longest_lists {
@@ -34,7 +34,7 @@ pub fn fullest_family(kind: Fullest) -> BrowserTab {
       answer_cards(tab, [:parent])
     } else {
       custody: List<Str> = [Choice.guardian.label, Choice.foster_carer.label, "Don’t know"]
-      tap(tab, ["Not with me", "Show the card", custody[child - 1], "Continue"])
+      tap(tab, ["Not with me", "Show the card", custody[position - 1], "Continue"])
     }
   }
 

@@ -21,15 +21,15 @@ pub live language = @shown.language
 pub live reopened = @shown.reopened
 pub live last_answer = @shown.last_answer
 
-pub live children = @shown.children
+pub live standings = @shown.standings
 pub live code = @shown.code
 pub live is_begun = @shown.is_begun
-pub live is_finished = @children.all(child => child.place() is not none)
+pub live is_finished = @standings.all(standing => standing.place() is not none)
 
 pub live position = @shown.position
 pub live child_id = (@turnovers, @position)
 pub live child_name = @shown.child_name
-pub live child_label = @shown.child_label
+pub live child_label = @shown.label()
 pub live step = @shown.step
 pub live spoken = @shown.spoken
 pub live rests_on_a_card = @shown.rests_on_a_card()

@@ -5,23 +5,23 @@ import ./plan { Standing }
 pub data Checklist { household: List<Paper>, children: List<List<Paper>> }
 
 // It has every paper that the results list and no other, with each of the household's just once.
-pub fn checklist_for(children: [Standing]) -> Checklist {
+pub fn checklist_for(standings: [Standing]) -> Checklist {
   claim every paper: Paper {
     result.household.has(paper)
-      == (is_the_households(paper) and any child in children { is_listed(child, paper) })
+      == (is_the_households(paper) and any standing in standings { is_listed(standing, paper) })
   }
 
   claim every paper: Paper { result.household.count_of(paper) <= 1 }
-  claim result.children.size == children.size
-  claim every position, child in children {
-    result.children[position] == match child.step {
+  claim result.children.size == standings.size
+  claim every position, standing in standings {
+    result.children[position] == match standing.step {
       :go_to_desk(route) =>
-        papers_for(child.spoken, route).filter(paper => not is_the_households(paper))
+        papers_for(standing.spoken, route).filter(paper => not is_the_households(paper))
       else => []
     }
   }
 
-  results = children.map(papers_of)
+  results = standings.map(papers_of)
   Checklist {
     household: Paper.all.filter(
       paper => is_shared(paper) and results.any(papers => papers.has(paper))
@@ -34,14 +34,14 @@ fn is_shared(paper: Paper) -> Bool {
   paper is :photo_id | :bill | :any_mail | :bill_or_mail | :staff_badge
 }
 
-fn papers_of(child: Standing) -> List<Paper> {
-  if child.step is :go_to_desk(route) { papers_for(child.spoken, route) } else { [] }
+fn papers_of(standing: Standing) -> List<Paper> {
+  if standing.step is :go_to_desk(route) { papers_for(standing.spoken, route) } else { [] }
 }
 
 spec fn is_the_households(paper: Paper) -> Bool {
   paper is :photo_id | :staff_badge or shows_the_address(paper)
 }
 
-spec fn is_listed(child: Standing, paper: Paper) -> Bool {
-  child.step is :go_to_desk(route) and papers_for(child.spoken, route).has(paper)
+spec fn is_listed(standing: Standing, paper: Paper) -> Bool {
+  standing.step is :go_to_desk(route) and papers_for(standing.spoken, route).has(paper)
 }

@@ -1,5 +1,5 @@
 import ./family { Family }
-import ./plan { standings }
+import ./plan { standings_of }
 import ./questions { Choice }
 
 fn checklist_of(children: [List<Choice>]) -> Checklist {
@@ -9,7 +9,7 @@ fn checklist_of(children: [List<Choice>]) -> Checklist {
     for choice in choices { family.record(position, :chose(choice)) }
   }
 
-  checklist_for(standings(family))
+  checklist_for(standings_of(family))
 }
 
 test "the household's papers keep their order, whichever child needs each first" {

@@ -139,10 +139,10 @@ pub proof fn a_code_cut_short_or_run_on_is_refused(family: Family, typed: Str) {
   }
 }
 
-proof fn only_the_end_is_marked(family: Family, child: Int) {
-  require 0 <= child <= family.children.size
-  claim (symbols_of(family)[child_start(child)] == alphabet[end_mark])
-    == (child == family.children.size)
+proof fn only_the_end_is_marked(family: Family, position: Int) {
+  require 0 <= position <= family.children.size
+  claim (symbols_of(family)[child_start(position)] == alphabet[end_mark])
+    == (position == family.children.size)
 }
 
 // Every code in the first layout had one of these as its second character.

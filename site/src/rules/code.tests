@@ -96,7 +96,7 @@ test "children are numbered from 1, whoever was removed" {
   var family = three_children()
   family.remove(0)
   restored = family_in(code_of(family)) else panic("it's a good code")
-  expect List.filled_by(restored.children.size, child => restored.label(child))
+  expect List.filled_by(restored.children.size, position => restored.label(position))
     == ["Child 1", "Child 2"]
   expect restored.answers_for(1) == family.answers_for(1)
 }
@@ -134,8 +134,8 @@ test "a made-up code with the right check can't put in a card's answer" (digits:
   symbols = with_check(each(digits, framed)).map(digit => alphabet[digit])
   if family_in(symbols.utf8_lossy()) is some(family) {
     expect symbols_of(family) == symbols
-    for child in 0..family.children.size {
-      expect family.answers_for(child) == family.answers_for(child).spoken()
+    for position in 0..family.children.size {
+      expect family.answers_for(position) == family.answers_for(position).spoken()
     }
   }
 }

@@ -25,33 +25,33 @@ pub fn Family.restored(household: Answers, own: [Answers]) -> Family {
   Family { household, children: own.map(answers => Child { own: answers }) }
 }
 
-// Here and below, `child` is a position in `children`.
-pub fn Family.answers_for(self, child: Int) -> Answers {
-  combined(@household, @children[child].own)
+// Throughout the program, a `position` is an index into `children`, and so a place among the tabs.
+pub fn Family.answers_for(self, position: Int) -> Answers {
+  combined(@household, @children[position].own)
 }
 
 // A child's number stands in for a name. It's their place in the list, which is all a code keeps.
-pub fn Family.label(self, child: Int) -> Text {
-  name = @children[child].name
-  if name.is_blank() { "Child {child + 1}" } else { name.trim() }
+pub fn Family.label(self, position: Int) -> Text {
+  name = @children[position].name
+  if name.is_blank() { "Child {position + 1}" } else { name.trim() }
 }
 
-fn Family.answer(self, child: Int, question: Question) -> Answer? {
-  @answers_for(child).get(question)
+fn Family.answer(self, position: Int, question: Question) -> Answer? {
+  @answers_for(position).get(question)
 }
 
-spec fn reaches(question: Question, child: Int, other: Int) -> Bool {
-  other == child or question.scope is :household
+spec fn reaches(question: Question, position: Int, other: Int) -> Bool {
+  other == position or question.scope is :household
 }
 
-pub fn Family.record(edit self, child: Int, answer: Answer) {
-  require 0 <= child < @children.size
+pub fn Family.record(edit self, position: Int, answer: Answer) {
+  require 0 <= position < @children.size
   claim @children.size == old @children.size
   claim every other, was in old @children { @children[other].name == was.name }
 
   claim every other in 0..@children.size {
     every question: Question {
-      if question == answer.question() and reaches(question, child, other) {
+      if question == answer.question() and reaches(question, position, other) {
         @answer(other, question) == some(answer)
       } else {
         @answer(other, question) == (old self).answer(other, question)
@@ -61,18 +61,18 @@ pub fn Family.record(edit self, child: Int, answer: Answer) {
 
   match answer.question().scope {
     :household => @household = @household.plus(answer)
-    :child => @children[child].own = @children[child].own.plus(answer)
+    :child => @children[position].own = @children[position].own.plus(answer)
   }
 }
 
-pub fn Family.erase(edit self, child: Int, erased: Question) {
-  require 0 <= child < @children.size
+pub fn Family.erase(edit self, position: Int, erased: Question) {
+  require 0 <= position < @children.size
   claim @children.size == old @children.size
   claim every other, was in old @children { @children[other].name == was.name }
 
   claim every other in 0..@children.size {
     every question: Question {
-      if question == erased and reaches(question, child, other) {
+      if question == erased and reaches(question, position, other) {
         @answer(other, question) is none
       } else {
         @answer(other, question) == (old self).answer(other, question)
@@ -82,7 +82,7 @@ pub fn Family.erase(edit self, child: Int, erased: Question) {
 
   match erased.scope {
     :household => @household = @household.without(erased)
-    :child => @children[child].own = @children[child].own.without(erased)
+    :child => @children[position].own = @children[position].own.without(erased)
   }
 }
 
@@ -110,22 +110,22 @@ pub fn Family.add_sibling(edit self) {
   @children.push(Child {})
 }
 
-pub fn Family.remove(edit self, child: Int) {
-  require 0 <= child < @children.size and @children.size >= 2
+pub fn Family.remove(edit self, position: Int) {
+  require 0 <= position < @children.size and @children.size >= 2
   claim @household == old @household
-  claim @children == (old @children)[..child] + (old @children)[child + 1..]
+  claim @children == (old @children)[..position] + (old @children)[position + 1..]
 
-  _ = @children.remove(child)
+  _ = @children.remove(position)
 }
 
-pub fn Family.rename(edit self, child: Int, name: Str) {
-  require 0 <= child < @children.size
+pub fn Family.rename(edit self, position: Int, name: Str) {
+  require 0 <= position < @children.size
   claim @household == old @household and @children.size == old @children.size
   claim every other, was in old @children {
-    @children[other] == if other == child { Child { ..was, name } } else { was }
+    @children[other] == if other == position { Child { ..was, name } } else { was }
   }
 
-  @children[child].name = name
+  @children[position].name = name
 }
 
 // Whether two families have as many children, who have said the same aloud, in the same order.

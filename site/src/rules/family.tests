@@ -30,5 +30,5 @@ test "the later children move down when one is removed, and keep their names" {
   family.rename(0, " Maya ")
   family.remove(1)
   family.add_sibling()
-  expect List.filled_by(3, child => family.label(child)) == ["Maya", "Child 2", "Child 3"]
+  expect List.filled_by(3, position => family.label(position)) == ["Maya", "Child 2", "Child 3"]
 }

@@ -3,7 +3,7 @@
 import ./answers { Answer }
 import ./family { Family }
 import ./papers { Paper }
-import ./plan { Place, Standing, standings }
+import ./plan { Place, Standing, standings_of }
 import ./questions { Question }
 import ./routes { Desk }
 
@@ -61,23 +61,27 @@ pub table label_in(language: Language, answer: Answer) -> Text {
   _        | _                       => answer.label()
 }
 
-pub fn child_in(language: Language, child: Standing) -> Text {
-  if language is :spanish and not child.is_named { "Menor {child.number}" } else { child.label }
+pub fn child_in(language: Language, standing: Standing) -> Text {
+  if language is :spanish and not standing.is_named {
+    "Menor {standing.number}"
+  } else {
+    standing.label
+  }
 }
 
 // The line at the top of a card, which says whom it's about.
 pub fn about_in(
   language: Language,
   question: Question,
-  children: [Standing],
+  standings: [Standing],
   position: Int,
 ) -> Text {
-  child = children[position]
+  standing = standings[position]
   about = language.say(:about)
   if question.scope is :household { return "{about} {language.say(:household)}" }
-  if child.is_named { return "{about} {child.label}" }
-  if children.size == 1 { return "{about} {language.say(:this_child)}" }
-  "{about} {child_in(language, child)}{starting_in(language, child.spoken.get(:grade))}"
+  if standing.is_named { return "{about} {standing.label}" }
+  if standings.size == 1 { return "{about} {language.say(:this_child)}" }
+  "{about} {child_in(language, standing)}{starting_in(language, standing.spoken.get(:grade))}"
 }
 
 table starting_in(language: Language, grade: Answer?) -> Text {
@@ -95,17 +99,18 @@ pub proof fn unnamed_siblings_cards_differ(
   one: Int,
   other: Int,
 ) {
-  spec children = standings(family)
+  spec standings = standings_of(family)
 
-  require 0 <= one < other < children.size
-  require not children[one].is_named and not children[other].is_named
+  require 0 <= one < other < standings.size
+  require not standings[one].is_named and not standings[other].is_named
 
-  claim about_in(language, :custody, children, one) != about_in(language, :custody, children, other)
+  claim about_in(language, :custody, standings, one)
+    != about_in(language, :custody, standings, other)
 
   // Each line has its child's number just after "About Child " or "Sobre Menor ".
   spec number_at = "About Child ".size
-  number_reads_back_at(about_in(language, :custody, children, one), number_at, one + 1)
-  number_reads_back_at(about_in(language, :custody, children, other), number_at, other + 1)
+  number_reads_back_at(about_in(language, :custody, standings, one), number_at, one + 1)
+  number_reads_back_at(about_in(language, :custody, standings, other), number_at, other + 1)
 }
 
 pub table place_in(language: Language, place: Place) -> Text {

@@ -4,25 +4,27 @@ import ./answers { Answers }
 import ./family { Family }
 import ./routes { Desk }
 
+// What the screens may know of one child.
 pub data Standing { key number: Int, label: Text, is_named: Bool, step: Step, spoken: Answers }
 
-pub fn standings(family: Family) -> List<Standing> {
+pub fn standings_of(family: Family) -> List<Standing> {
   claim result.size == family.children.size
-  claim every position, child in result {
-    child.label == family.label(position)
-      and child.step == next_step(family.answers_for(position))
-      and child.spoken == family.answers_for(position).spoken()
+  claim every position, standing in result {
+    standing.label == family.label(position)
+      and standing.step == next_step(family.answers_for(position))
+      and standing.spoken == family.answers_for(position).spoken()
   }
 
   // A child's number is their place among the tabs.
-  claim every position, child in result {
-    child.number == position + 1 and (child.is_named or child.label == "Child {position + 1}")
+  claim every position, standing in result {
+    standing.number == position + 1
+      and (standing.is_named or standing.label == "Child {position + 1}")
   }
 
-  List.filled_by(family.children.size, position => standing(family, position))
+  List.filled_by(family.children.size, position => standing_at(family, position))
 }
 
-fn standing(family: Family, position: Int) -> Standing {
+fn standing_at(family: Family, position: Int) -> Standing {
   answers = family.answers_for(position)
   Standing {
     number: position + 1,
@@ -45,14 +47,14 @@ pub fn Standing.place(self) -> Place? {
 }
 
 // The conversation indoors comes first, since it may send a child to a sibling's desk.
-pub fn stops(children: [Standing]) -> List<Place> {
-  claim result.has(:indoors) == any child in children { child.step is :go_indoors }
+pub fn stops(standings: [Standing]) -> List<Place> {
+  claim result.has(:indoors) == any standing in standings { standing.step is :go_indoors }
   claim every desk: Desk {
     result.has(:desk(desk))
-      == any child in children { child.step is :go_to_desk(route) and route.desk == desk }
+      == any standing in standings { standing.step is :go_to_desk(route) and route.desk == desk }
   }
 
   var places = Desk.all.map(desk => Place.desk(desk))
   places.insert(0, :indoors)
-  places.filter(place => children.any(child => child.place() == some(place)))
+  places.filter(place => standings.any(standing => standing.place() == some(place)))
 }

@@ -7,7 +7,7 @@ import ./code {
 }
 import ./family { Family, differ_only_in_taps }
 import ./languages { Language }
-import ./plan { Standing, standings }
+import ./plan { Standing, standings_of }
 import ./questions { Choice, Question }
 import ./routes { Route, remaining }
 
@@ -21,8 +21,8 @@ type LastTap { answer: Answer, before: Family }
 
 pub type Tablet {
   family: Family,
-  // The position of the child who is being asked about.
-  current: Int = 0,
+  // Which child is being asked about.
+  position: Int = 0,
   shows_everyone: Bool = false,
   shows_pass: Bool = false,
   card: Card? = none,
@@ -33,26 +33,27 @@ pub type Tablet {
   // had come up, and a sibling's custody card only does after certain answers about housing.
   last_tap: LastTap? = none,
 }
-  claim 0 <= @current < @family.children.size
+  claim 0 <= @position < @family.children.size
   claim if @reopened is some(question) { not question.is_delicate }
   // A card is only ever up while the key calls for it, for the child who is being asked about.
   claim if @card is some(:asking(question, _)) {
-    next_step(@family.answers_for(@current)) == :show_card(question)
+    next_step(@family.answers_for(@position)) == :show_card(question)
   }
   // The line never has a card's answer, and has the only spoken one that Take back could change.
-  claim if @last_tap is some(last) { is_all_that_was_said_since(last, @family, @current) }
+  claim if @last_tap is some(last) { is_all_that_was_said_since(last, @family, @position) }
 
-spec fn is_all_that_was_said_since(last: LastTap, now: Family, current: Int) -> Bool {
+spec fn is_all_that_was_said_since(last: LastTap, now: Family, on_screen: Int) -> Bool {
   asked = last.answer.question()
   not asked.is_delicate
     and now.children.size == last.before.children.size
-    and every child in 0..now.children.size {
+    and every position in 0..now.children.size {
       every question: Question {
-        if question == asked and (child == current or asked.scope is :household) {
-          now.answers_for(child).get(question) == some(last.answer)
+        if question == asked and (position == on_screen or asked.scope is :household) {
+          now.answers_for(position).get(question) == some(last.answer)
         } else {
           question.is_delicate
-            or now.answers_for(child).get(question) == last.before.answers_for(child).get(question)
+            or now.answers_for(position).get(question)
+              == last.before.answers_for(position).get(question)
         }
       }
     }
@@ -69,12 +70,12 @@ pub fn Tablet.new() -> Tablet {
 }
 
 fn Tablet.tab(self) -> Tab {
-  if @shows_everyone { :everyone } else { :child(@current) }
+  if @shows_everyone { :everyone } else { :child(@position) }
 }
 
 fn Tablet.step(self) -> Step {
   if @reopened is some(question) { return :ask_aloud(question) }
-  next_step(@family.answers_for(@current))
+  next_step(@family.answers_for(@position))
 }
 
 fn Tablet.last_answer(self) -> Answer? { @last_tap?.answer }
@@ -88,12 +89,11 @@ pub data Shown {
   reopened: Question?,
   last_answer: Answer?,
   is_begun: Bool,
-  children: List<Standing>,
+  standings: List<Standing>,
   code: Text,
   // The rest is about the child who is being asked about.
   position: Int,
   child_name: Text,
-  child_label: Text,
   step: Step,
   spoken: Answers,
   routes: List<Route>,
@@ -101,28 +101,28 @@ pub data Shown {
 
 pub fn Tablet.shown(self) -> Shown {
   // The tab, the name, the notes and the question or result are all the same child's.
-  claim if result.tab is :child(position) { position == @current }
-  claim result.position == @current
-  claim result.child_name == @family.children[@current].name
-  claim result.child_label == @family.label(@current)
+  claim if result.tab is :child(position) { position == @position }
+  claim result.position == @position
+  claim result.child_name == @family.children[@position].name
+  claim result.label() == @family.label(@position)
   claim every question: Question {
     result.spoken.get(question)
-      == if question.is_delicate { none } else { @answer(@current, question) }
+      == if question.is_delicate { none } else { @answer(@position, question) }
   }
 
-  claim if @reopened is none { result.step == next_step(@family.answers_for(@current)) }
+  claim if @reopened is none { result.step == next_step(@family.answers_for(@position)) }
   claim if result.step is :ask_aloud(question) { not question.is_delicate }
-  claim result.card == @card and result.children == standings(@family)
+  claim result.card == @card and result.standings == standings_of(@family)
   claim result.code == code_of(@family)
   claim result.last_answer == @last_tap?.answer
 
   // The leaves follow the spoken answers, and none shrinks while its route could be the child's.
   claim result.routes == remaining(result.spoken)
   claim every route: Route {
-    if route.is_open(@family.answers_for(@current)) { result.routes.has(route) }
+    if route.is_open(@family.answers_for(@position)) { result.routes.has(route) }
   }
 
-  answers = @family.answers_for(@current)
+  answers = @family.answers_for(@position)
   Shown {
     tab: @tab(),
     shows_pass: @shows_pass,
@@ -131,11 +131,10 @@ pub fn Tablet.shown(self) -> Shown {
     reopened: @reopened,
     last_answer: @last_answer(),
     is_begun: @family != Family(),
-    children: standings(@family),
+    standings: standings_of(@family),
     code: code_of(@family),
-    position: @current,
-    child_name: @family.children[@current].name,
-    child_label: @family.label(@current),
+    position: @position,
+    child_name: @family.children[@position].name,
     step: @step(),
     spoken: answers.spoken(),
     // If a card's answer shrank a route, anyone watching could work out what it was.
@@ -143,28 +142,30 @@ pub fn Tablet.shown(self) -> Shown {
   }
 }
 
+pub fn Shown.label(self) -> Text { @standings[@position].label }
+
 // Whether a card's answer has taken the child on screen past where the spoken answers lead.
 pub fn Shown.rests_on_a_card(self) -> Bool {
-  @tab is :child(position) and @children[position].step != next_step(@spoken)
+  @tab is :child(position) and @standings[position].step != next_step(@spoken)
 }
 
-spec fn Tablet.answer(self, child: Int, question: Question) -> Answer? {
-  require 0 <= child < @family.children.size
+spec fn Tablet.answer(self, position: Int, question: Question) -> Answer? {
+  require 0 <= position < @family.children.size
 
-  @family.answers_for(child).get(question)
+  @family.answers_for(position).get(question)
 }
 
 // Whether the child who was on screen now has this answer, as do the siblings if it's the
 // household's. That child is still on screen, and no other answer has changed.
 spec fn is_recorded(before: Tablet, after: Tablet, asked: Question, answer: Answer?) -> Bool {
-  after.current == before.current
+  after.position == before.position
     and after.family.children.size == before.family.children.size
-    and every child in 0..after.family.children.size {
+    and every position in 0..after.family.children.size {
       every question: Question {
-        if question == asked and (child == before.current or asked.scope is :household) {
-          after.answer(child, question) == answer
+        if question == asked and (position == before.position or asked.scope is :household) {
+          after.answer(position, question) == answer
         } else {
-          after.answer(child, question) == before.answer(child, question)
+          after.answer(position, question) == before.answer(position, question)
         }
       }
     }
@@ -178,7 +179,7 @@ pub fn Tablet.answer_aloud(edit self, answer: Answer) {
 
   @back_to_the_key()
   @last_tap = LastTap { answer, before: @family }
-  @family.record(@current, answer)
+  @family.record(@position, answer)
 }
 
 // This also drops what was tapped on a card since that answer.
@@ -203,7 +204,7 @@ pub fn Tablet.answer_card(edit self, answer: Answer) {
   claim identical(self, Tablet { ..old self, family: @family, card: @card })
 
   @card = :answered
-  @family.record(@current, answer)
+  @family.record(@position, answer)
 }
 
 // Returns false, and changes nothing, unless the text is a good code.
@@ -223,7 +224,7 @@ pub fn Tablet.erase(edit self, question: Question) {
   claim @last_tap is none
 
   @back_to_the_key()
-  @family.erase(@current, question)
+  @family.erase(@position, question)
 }
 
 pub fn Tablet.reopen(edit self, question: Question) {
@@ -283,26 +284,26 @@ pub fn Tablet.turn_to(edit self, tab: Tab) {
   claim @last_tap is none
 
   @back_to_the_key()
-  if tab is :child(position) { @current = position }
+  if tab is :child(position) { @position = position }
   @shows_everyone = tab is :everyone
 }
 
 spec fn keeps_every_answer(before: Tablet, after: Tablet) -> Bool {
   before.family.children.size <= after.family.children.size
-    and every child in 0..before.family.children.size {
+    and every position in 0..before.family.children.size {
       every question: Question {
-        after.answer(child, question) == before.answer(child, question)
+        after.answer(position, question) == before.answer(position, question)
       }
     }
 }
 
 pub fn Tablet.rename(edit self, name: Str) {
   claim keeps_every_answer(old self, self)
-  claim @current == old @current and @family.children[@current].name == name
+  claim @position == old @position and @family.children[@position].name == name
   claim @last_tap == old @last_tap
 
   @card = none
-  @family.rename(@current, name)
+  @family.rename(@position, name)
 }
 
 pub fn Tablet.add_sibling(edit self) {
@@ -319,14 +320,14 @@ pub fn Tablet.add_sibling(edit self) {
 pub fn Tablet.remove_child(edit self) {
   require @family.children.size >= 2
   claim @family.children
-    == (old @family.children)[..old @current] + (old @family.children)[old @current + 1..]
+    == (old @family.children)[..old @position] + (old @family.children)[old @position + 1..]
   claim every question: Question {
     if question.scope is :household { @answer(0, question) == (old self).answer(0, question) }
   }
 
   claim @last_tap is none
 
-  removed = @current
+  removed = @position
   @turn_to(:child(max(removed - 1, 0)))
   @family.remove(removed)
 }
@@ -338,16 +339,21 @@ fn Tablet.back_to_the_key(edit self) {
 }
 
 // `later` is the tablet after that tap and anything that leaves its line, such as a name or a card.
-pub proof fn taking_back_undoes_the_tap(before: Tablet, answer: Answer, later: Tablet, child: Int) {
+pub proof fn taking_back_undoes_the_tap(
+  before: Tablet,
+  answer: Answer,
+  later: Tablet,
+  position: Int,
+) {
   require later.last_tap == some(LastTap { answer, before: before.family })
-  require 0 <= child < before.family.children.size
+  require 0 <= position < before.family.children.size
 
   spec after = taken_back(later)
   claim after.family.children.size == before.family.children.size
-  claim after.family.answers_for(child) == before.family.answers_for(child)
-  claim after.shown().children[child].step == before.shown().children[child].step
+  claim after.family.answers_for(position) == before.family.answers_for(position)
+  claim after.shown().standings[position].step == before.shown().standings[position].step
   claim after.shown().code == before.shown().code
-  claim after.family.children[child].name == later.family.children[child].name
+  claim after.family.children[position].name == later.family.children[position].name
 
   the_code_depends_only_on_what_was_said(after.family, before.family)
 }
@@ -361,47 +367,50 @@ spec fn taken_back(tablet: Tablet) -> Tablet {
 }
 
 // The paper and the tablet agree: each number on a pass comes back with that child's answers.
-pub proof fn a_code_keeps_each_childs_number(family: Family, child: Int) {
-  require 0 <= child < family.children.size
+pub proof fn a_code_keeps_each_childs_number(family: Family, position: Int) {
+  require 0 <= position < family.children.size
 
-  spec on_pass = standings(family)[child]
+  spec on_pass = standings_of(family)[position]
   claim family_in(code_of(family)) is some(restored)
     and restored.children.size == family.children.size
-    and standings(restored)[child].number == on_pass.number
-    and standings(restored)[child].spoken == on_pass.spoken
+    and standings_of(restored)[position].number == on_pass.number
+    and standings_of(restored)[position].spoken == on_pass.spoken
 
   a_code_brings_back_what_was_said(family, code_of(family))
   if family_in(code_of(family)) is some(restored) {
-    same_answers(restored.answers_for(child).spoken(), family.answers_for(child).spoken())
+    same_answers(restored.answers_for(position).spoken(), family.answers_for(position).spoken())
   }
 }
 
 // Which cards were answered, and how, reaches the views only through each child's next step. This
 // covers any field that's added to Shown or Standing.
-pub proof fn a_cards_answer_shows_only_in_the_steps(one: Tablet, other: Tablet, child: Int) {
+pub proof fn a_cards_answer_shows_only_in_the_steps(one: Tablet, other: Tablet, position: Int) {
   require differ_only_in_taps(one.family, other.family)
 
   // A card only follows a spoken answer, so it's never what begins a visit.
   require (one.family == Family()) == (other.family == Family())
-  require one.current == other.current and one.shows_everyone == other.shows_everyone
+  require one.position == other.position and one.shows_everyone == other.shows_everyone
   require one.card == other.card
     and one.shows_pass == other.shows_pass
     and one.language == other.language
     and one.reopened == other.reopened
     and one.last_answer() == other.last_answer()
-  require 0 <= child < one.family.children.size
+  require 0 <= position < one.family.children.size
 
   spec mine = one.shown()
   spec theirs = other.shown()
-  claim mine == Shown { ..theirs, step: mine.step, children: mine.children }
-  claim mine.children[child]
-    == Standing { ..theirs.children[child], step: mine.children[child].step }
+  claim mine == Shown { ..theirs, step: mine.step, standings: mine.standings }
+  claim mine.standings[position]
+    == Standing { ..theirs.standings[position], step: mine.standings[position].step }
 
-  spec my_answers = one.family.answers_for(one.current)
-  spec their_answers = other.family.answers_for(one.current)
+  spec my_answers = one.family.answers_for(one.position)
+  spec their_answers = other.family.answers_for(one.position)
   same_answers(my_answers.spoken(), their_answers.spoken())
   prove mine.spoken == theirs.spoken
   prove mine.routes == theirs.routes
   the_code_depends_only_on_what_was_said(one.family, other.family)
-  same_answers(one.family.answers_for(child).spoken(), other.family.answers_for(child).spoken())
+  same_answers(
+    one.family.answers_for(position).spoken(),
+    other.family.answers_for(position).spoken(),
+  )
 }

@@ -37,7 +37,7 @@ pub view ParentsSide(card: Card) {
 
 view Asking(question: Question, choices: [Choice]) {
   <div class="face">
-    <p class="eyebrow">{about_in(visit.language, question, visit.children, visit.position)}</p>
+    <p class="eyebrow">{about_in(visit.language, question, visit.standings, visit.position)}</p>
     <h1 tabindex="-1" autofocus>{prompt_in(visit.language, question)}</h1>
     <p class="muted">"{words(:just_tap)} {words(:may_apply)}"</p>
     <div class="choices">

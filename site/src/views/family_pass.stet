@@ -27,7 +27,7 @@ pub view FamilyPass() {
       <section class="stops">
         <h2 class="eyebrow">{words(:stops)}</h2>
         <ol>
-          for place in stops(visit.children) key place { <Stop place={place}/> }
+          for place in stops(visit.standings) key place { <Stop place={place}/> }
         </ol>
       </section>
       <Checklist/>
@@ -66,16 +66,16 @@ fn bottom_of(selector: Str) -> F64? { page.rect(selector).map(box => box.y + box
 view Stop(place: Place) {
   <li>
     <h3>{place_in(visit.language, place)}</h3>
-    for child in visit.children {
-      if child.place() == some(place) { <Errand child={child}/> }
+    for standing in visit.standings {
+      if standing.place() == some(place) { <Errand standing={standing}/> }
     }
   </li>
 }
 
-view Errand(child: Standing) {
+view Errand(standing: Standing) {
   <p>
-    "{child_in(visit.language, child)}: "
-    if child.step is :go_to_desk(route) {
+    "{child_in(visit.language, standing)}: "
+    if standing.step is :go_to_desk(route) {
       "{words(:form)} " <strong>{route.form}</strong>
     } else {
       {words(:conversation)}
@@ -84,20 +84,22 @@ view Errand(child: Standing) {
 }
 
 view Checklist() {
-  live checklist = checklist_for(visit.children)
+  live checklist = checklist_for(visit.standings)
 
   <section class="checklist">
     <hgroup>
       <h2 class="eyebrow">{words(:checklist)}</h2>
-      if visit.children.any(child => child.step is :go_to_desk(_)) { <p>{words(:go_anyway)}</p> }
+      if visit.standings.any(standing => standing.step is :go_to_desk(_)) {
+        <p>{words(:go_anyway)}</p>
+      }
     </hgroup>
     if not @checklist.household.is_empty() {
       <h3>{words(:whole_household)}</h3>
       <Boxes papers={@checklist.household}/>
     }
-    for position, child in visit.children {
-      <h3>{child_in(visit.language, child)}</h3>
-      if child.step is :go_indoors {
+    for position, standing in visit.standings {
+      <h3>{child_in(visit.language, standing)}</h3>
+      if standing.step is :go_indoors {
         <p>{words(:any_papers)}</p>
       } else {
         <Boxes papers={@checklist.children[position]}/>

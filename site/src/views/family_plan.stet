@@ -6,13 +6,13 @@ import ../visit
 import ./yard { Yard }
 
 pub view FamilyPlan() {
-  live places = stops(visit.children)
+  live places = stops(visit.standings)
 
   <section class="scene">
     <header>
       <p class="eyebrow">"For the whole family"</p>
       <h1 tabindex="-1" autofocus>
-        "{visit.children.size} children, {@places.size.with_noun("stop", "stops")}"
+        "{visit.standings.size} children, {@places.size.with_noun("stop", "stops")}"
         if not visit.is_finished { " so far" }
       </h1>
     </header>
@@ -20,10 +20,10 @@ pub view FamilyPlan() {
       <ol>
         for place in @places key place { <Stop place={place}/> }
       </ol>
-      for position, child in visit.children {
-        if child.place() is none {
+      for position, standing in visit.standings {
+        if standing.place() is none {
           <button on.click={visit.turn_to(:child(position))}>
-            "Finish the questions for {child.label}"
+            "Finish the questions for {standing.label}"
           </button>
         }
       }
@@ -35,17 +35,17 @@ pub view FamilyPlan() {
 view Stop(place: Place) {
   <li class="stop">
     <h2>{place_in(:english, place)}</h2>
-    for child in visit.children {
-      if child.place() == some(place) { <Errand child={child}/> }
+    for standing in visit.standings {
+      if standing.place() == some(place) { <Errand standing={standing}/> }
     }
   </li>
 }
 
-view Errand(child: Standing) {
-  if child.step is :go_to_desk(route) {
-    <h3>"{child.label}: form {route.form}"</h3>
-    <p class="muted">{papers_for(child.spoken, route).map(paper => paper.label).join(" · ")}</p>
+view Errand(standing: Standing) {
+  if standing.step is :go_to_desk(route) {
+    <h3>"{standing.label}: form {route.form}"</h3>
+    <p class="muted">{papers_for(standing.spoken, route).map(paper => paper.label).join(" · ")}</p>
   } else {
-    <h3>"{child.label}: a private conversation"</h3>
+    <h3>"{standing.label}: a private conversation"</h3>
   }
 }

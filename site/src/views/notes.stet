@@ -40,7 +40,7 @@ view ChildsName() {
       value={visit.child_name}
       on.input={visit.rename(value)}
     />
-    if visit.children.size > 1 {
+    if visit.standings.size > 1 {
       <button class="ghost icon" aria-label="Remove {visit.child_label}" on.click={await remove()}>
         <Icon name={icons.user_minus}/>
       </button>

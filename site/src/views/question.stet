@@ -27,7 +27,7 @@ pub view SpokenQuestion(question: Question) {
 fn advice(question: Question) -> Text {
   if visit.reopened is none { return hint(question) }
   how = "Tap another answer to change it, or the same one to keep it."
-  is_shared = question.scope is :household and visit.children.size > 1
+  is_shared = question.scope is :household and visit.standings.size > 1
   if is_shared { "{how} It holds for every child." } else { how }
 }
 

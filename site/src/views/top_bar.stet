@@ -36,7 +36,7 @@ view ChildTabs() {
     id="children"
     class="children"
     aria-label="Children"
-    items={tabs_for(visit.children.size)}
+    items={tabs_for(visit.standings.size)}
     selected={visit.selected_tab}
     on.select={visit.turn_to(value)}
   >
@@ -52,8 +52,8 @@ fn tabs_for(child_count: Size) -> List<Tab> {
 
 view TabLabel(tab: Tab) {
   <span class="tab">
-    if tab is :child(position) and visit.children.get(position) is some(child) {
-      <strong>"{child.label} "</strong><small>{status(child.place())}</small>
+    if tab is :child(position) and visit.standings.get(position) is some(standing) {
+      <strong>"{standing.label} "</strong><small>{status(standing.place())}</small>
     } else {
       <strong>"Everyone "</strong><small>"Family plan"</small>
     }
