@@ -7,8 +7,8 @@ import ./rules/tablet { Tab, Tablet }
 var state = Tablet()
 live shown = @state.shown()
 
-// This holds nothing about a family. It goes up whenever a position may pass to another child.
-var turnovers = 0
+// This holds nothing about a family. It only tells one visit from the next.
+var visit_number = 0
 
 // The prover takes no claim about a var until it has seen that the var's type has a value.
 pub spec fn some_tablet() -> Tablet { Tablet() }
@@ -27,13 +27,21 @@ pub live is_begun = @shown.is_begun
 pub live is_finished = @standings.all(standing => standing.place() is not none)
 
 pub live position = @shown.position
-pub live child_id = (@turnovers, @position)
 pub live child_name = @shown.child_name
 pub live child_label = @shown.label()
 pub live step = @shown.step
 pub live spoken = @shown.spoken
 pub live rests_on_a_card = @shown.rests_on_a_card()
 pub live shown_routes = @shown.routes
+
+// The name field is replaced whenever this changes, or the browser's Undo and Redo could bring back
+// another child's name. A position only passes to another child with a new visit or a removal.
+pub live name_field_key = (@visit_number, @standings.size, @position)
+
+fn begin_visit(take tablet: Tablet) {
+  @visit_number += 1
+  @state = tablet
+}
 
 pub fn subject(scope: Scope) -> Text {
   if scope is :household { "the household" } else { @child_label }
@@ -110,8 +118,7 @@ pub fn next_family() {
   claim identical(@state, Tablet())
 
   note_new_screen()
-  @turnovers += 1
-  @state = Tablet()
+  begin_visit(Tablet())
 }
 
 // These close a card or the pass, and uncover the clerk's side.
@@ -132,9 +139,13 @@ pub fn rename(name: Str) { @state.rename(name) }
 
 // Returns false, and changes nothing, unless the text is a good code.
 pub fn enter_code(typed: Str) -> Bool {
-  is_accepted = @state.enter_code(typed)
-  if is_accepted { @turnovers += 1 }
-  is_accepted
+  claim match Tablet.from_code(typed) {
+    some(tablet) => result and @state == tablet
+    none => not result and identical(@state, old @state)
+  }
+
+  begin_visit(Tablet.from_code(typed) else return false)
+  true
 }
 
 pub fn erase(question: Question) {
@@ -143,7 +154,4 @@ pub fn erase(question: Question) {
   @state.erase(question)
 }
 
-pub fn remove_child() {
-  @turnovers += 1
-  @state.remove_child()
-}
+pub fn remove_child() { @state.remove_child() }

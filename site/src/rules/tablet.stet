@@ -69,6 +69,16 @@ pub fn Tablet.new() -> Tablet {
   Tablet { family: Family() }
 }
 
+// This is none unless the text is a good code.
+pub fn Tablet.from_code(typed: Str) -> Tablet? {
+  claim match family_in(typed) {
+    some(family) => result == some(Tablet { family })
+    none => result is none
+  }
+
+  Tablet { family: try family_in(typed) }
+}
+
 fn Tablet.tab(self) -> Tab {
   if @shows_everyone { :everyone } else { :child(@position) }
 }
@@ -207,18 +217,6 @@ pub fn Tablet.answer_card(edit self, answer: Answer) {
   @family.record(@position, answer)
 }
 
-// Returns false, and changes nothing, unless the text is a good code.
-pub fn Tablet.enter_code(edit self, typed: Str) -> Bool {
-  claim match family_in(typed) {
-    some(family) => result and self == Tablet { family }
-    none => not result and identical(self, old self)
-  }
-
-  family = family_in(typed) else return false
-  self = Tablet { family }
-  true
-}
-
 pub fn Tablet.erase(edit self, question: Question) {
   claim is_recorded(old self, self, question, none)
   claim @last_tap is none
@@ -302,7 +300,6 @@ pub fn Tablet.rename(edit self, name: Str) {
   claim @position == old @position and @family.children[@position].name == name
   claim @last_tap == old @last_tap
 
-  @card = none
   @family.rename(@position, name)
 }
 

@@ -8,8 +8,7 @@ import ../visit
 pub view Notes(...aside) {
   <aside aria-label="Answers so far" ...>
     <section class="own">
-      // Each child gets a new field, or the browser's Redo could bring back another's name.
-      <ChildsName key={visit.child_id}/>
+      <ChildsName key={visit.name_field_key}/>
       <Said scope={:child} if_empty="Answers collect here. Tap one to change it."/>
     </section>
     <section class="household">
