@@ -58,6 +58,20 @@ h1 {
   animation: arrive 300ms var(--calm);
 }
 
+/* A dialog that takes the whole screen, as the cards and the pass do. */
+.full-screen {
+  box-sizing: border-box;
+  width: 100%;
+  max-width: none;
+  height: 100dvh;
+  max-height: none;
+  margin: 0;
+  border: 0;
+  border-radius: 0;
+  box-shadow: none;
+  animation: none;
+}
+
 .lead {
   max-width: 38rem;
   margin: 0;

@@ -16,6 +16,7 @@ pub fn Language.other(self) -> Language {
   if self is :english { :spanish } else { :english }
 }
 
+// The result and the plan take their English from here too, wherever they say what the pass does.
 pub table Phrase  | english: Str                         | spanish: Str {
   about           | "About"                              | "Sobre"
   household       | "your household"                     | "su hogar"
@@ -67,6 +68,12 @@ pub fn child_in(language: Language, standing: Standing) -> Text {
   } else {
     standing.label
   }
+}
+
+// A child's line at a stop, as far as the form's number, which the pass sets in bold.
+pub fn errand_in(language: Language, standing: Standing) -> Text {
+  errand = if standing.step is :go_to_desk(_) { Phrase.form } else { Phrase.conversation }
+  "{child_in(language, standing)}: {language.say(errand)}"
 }
 
 // The line at the top of a card, which says whom it's about.

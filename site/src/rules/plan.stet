@@ -58,3 +58,8 @@ pub fn stops(standings: [Standing]) -> List<Place> {
   places.insert(0, :indoors)
   places.filter(place => standings.any(standing => standing.place() == some(place)))
 }
+
+// The children at one stop, in the order of their tabs.
+pub fn bound_for(place: Place, standings: [Standing]) -> List<Standing> {
+  standings.filter(standing => standing.place() == some(place))
+}

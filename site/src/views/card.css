@@ -31,17 +31,8 @@
   grid-template-columns: minmax(0, 30rem);
   place-content: safe center;
   gap: 0.6rem;
-  box-sizing: border-box;
-  width: 100%;
-  max-width: none;
-  height: 100dvh;
-  max-height: none;
-  margin: 0;
   padding: 1rem;
-  border: 0;
-  border-radius: 0;
   background: #111d17;
-  animation: none;
   /* A press that slides or lingers would otherwise highlight a reply's words. */
   -webkit-user-select: none;
   user-select: none;

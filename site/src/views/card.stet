@@ -23,7 +23,7 @@ pub view TurnTheTablet(question: Question) {
 
 pub view ParentsSide(card: Card) {
   <dialog.AlertDialog
-    class="parents-side dark"
+    class="parents-side full-screen dark"
     aria-label="Quiet card"
     lang={visit.language.code}
     on.close={visit.put_card_away()}

@@ -1,17 +1,5 @@
 /* The pass is light in dark mode too, since it's for a camera or a printer. */
-.family-pass {
-  box-sizing: border-box;
-  width: 100%;
-  max-width: none;
-  max-height: none;
-  margin: 0;
-  padding: 0;
-  border: 0;
-  border-radius: 0;
-  background: var(--sheet);
-  box-shadow: none;
-  animation: none;
-}
+.family-pass { padding: 0; background: var(--sheet) }
 
 .page {
   display: grid;
@@ -81,7 +69,6 @@ footer { grid-area: buttons; display: flex; flex-wrap: wrap; gap: 0.5rem; margin
 }
 
 @media screen {
-  .family-pass { height: 100dvh }
   .page { min-height: 100% }
 }
 
@@ -95,7 +82,7 @@ footer { grid-area: buttons; display: flex; flex-wrap: wrap; gap: 0.5rem; margin
 }
 
 @media print {
-  .family-pass { background: none }
+  .family-pass { height: fit-content; background: none }
   .page { padding: 0 }
   footer, .more-below { display: none }
 }

@@ -3,15 +3,15 @@ import icons { Icon }
 import page
 import widgets/dialog
 import ../rules/checklist { checklist_for }
-import ../rules/languages { child_in, paper_in, place_in }
+import ../rules/languages { child_in, errand_in, paper_in, place_in }
 import ../rules/papers { Paper }
-import ../rules/plan { Place, Standing, stops }
+import ../rules/plan { bound_for, stops }
 import ../visit
 import ./language { LanguageSwitch, words }
 
 pub view FamilyPass() {
   <dialog.AlertDialog
-    class="family-pass light"
+    class="family-pass full-screen light"
     aria-label={words(:pass)}
     lang={visit.language.code}
     on.close={visit.close_pass()}
@@ -24,12 +24,7 @@ pub view FamilyPass() {
         </div>
         <p class="code">"{words(:code)} " <strong translate="no">{visit.code}</strong></p>
       </header>
-      <section class="stops">
-        <h2 class="eyebrow">{words(:stops)}</h2>
-        <ol>
-          for place in stops(visit.standings) key place { <Stop place={place}/> }
-        </ol>
-      </section>
+      <Stops/>
       <Checklist/>
       <footer>
         <LanguageSwitch/>
@@ -63,24 +58,23 @@ view MoreBelow() {
 // This is none until the element has been drawn.
 fn bottom_of(selector: Str) -> F64? { page.rect(selector).map(box => box.y + box.height) }
 
-view Stop(place: Place) {
-  <li>
-    <h3>{place_in(visit.language, place)}</h3>
-    for standing in visit.standings {
-      if standing.place() == some(place) { <Errand standing={standing}/> }
-    }
-  </li>
-}
-
-view Errand(standing: Standing) {
-  <p>
-    "{child_in(visit.language, standing)}: "
-    if standing.step is :go_to_desk(route) {
-      "{words(:form)} " <strong>{route.form}</strong>
-    } else {
-      {words(:conversation)}
-    }
-  </p>
+view Stops() {
+  <section class="stops">
+    <h2 class="eyebrow">{words(:stops)}</h2>
+    <ol>
+      for place in stops(visit.standings) key place {
+        <li>
+          <h3>{place_in(visit.language, place)}</h3>
+          for standing in bound_for(place, visit.standings) {
+            <p>
+              {errand_in(visit.language, standing)}
+              if standing.step is :go_to_desk(route) { " " <strong>{route.form}</strong> }
+            </p>
+          }
+        </li>
+      }
+    </ol>
+  </section>
 }
 
 view Checklist() {

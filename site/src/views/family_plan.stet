@@ -1,7 +1,7 @@
 // Every child's result on one screen, so that the family waits at each desk only once.
-import ../rules/languages { place_in }
+import ../rules/languages { errand_in, place_in }
 import ../rules/papers { papers_for }
-import ../rules/plan { Place, Standing, stops }
+import ../rules/plan { Place, bound_for, stops }
 import ../visit
 import ./yard { Yard }
 
@@ -35,17 +35,16 @@ pub view FamilyPlan() {
 view Stop(place: Place) {
   <li class="stop">
     <h2>{place_in(:english, place)}</h2>
-    for standing in visit.standings {
-      if standing.place() == some(place) { <Errand standing={standing}/> }
+    for standing in bound_for(place, visit.standings) {
+      errand = errand_in(:english, standing)
+      if standing.step is :go_to_desk(route) {
+        <h3>"{errand} {route.form}"</h3>
+        <p class="muted">
+          {papers_for(standing.spoken, route).map(paper => paper.label).join(" · ")}
+        </p>
+      } else {
+        <h3>{errand}</h3>
+      }
     }
   </li>
-}
-
-view Errand(standing: Standing) {
-  if standing.step is :go_to_desk(route) {
-    <h3>"{standing.label}: form {route.form}"</h3>
-    <p class="muted">{papers_for(standing.spoken, route).map(paper => paper.label).join(" · ")}</p>
-  } else {
-    <h3>"{standing.label}: a private conversation"</h3>
-  }
 }

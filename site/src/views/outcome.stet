@@ -1,5 +1,6 @@
 // Where the key ends for one child: at a desk, or indoors.
 import icons { Icon }
+import ../rules/languages { Phrase }
 import ../rules/papers { Paper, papers_for }
 import ../rules/routes { Route }
 import ../visit
@@ -33,24 +34,26 @@ pub view GoIndoors() {
       </div>
     </header>
     <div class="details">
-      <h2 class="eyebrow">"A private conversation"</h2>
+      <h2 class="eyebrow">{capitalized(Phrase.conversation.english)}</h2>
       <p>
         "Go in by the front door, to the Welcome Room on your left. Someone there will sit down with you and find the right form."
       </p>
       <p class="muted">
-        "More than one route could fit, which is common. Bring whatever papers you have."
+        "More than one route could fit, which is common. {Phrase.any_papers.english}."
       </p>
     </div>
     <Yard class="map" places={[:indoors]}/>
   </section>
 }
 
+fn capitalized(english: Str) -> Text { english[..1].upper_ascii() + english[1..] }
+
 view PaperList(papers: [Paper]) {
-  <h2 class="eyebrow">"Have ready"</h2>
+  <h2 class="eyebrow">{Phrase.checklist.english}</h2>
   <ul class="papers">
     for paper in papers {
       <li><Icon name={icons.file_text}/>{paper.label}</li>
     }
   </ul>
-  <p class="muted">"Missing something? Go anyway."</p>
+  <p class="muted">{Phrase.go_anyway.english}</p>
 }

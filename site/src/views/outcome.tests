@@ -1,4 +1,4 @@
-import test_tabs { open_tab }
+import test_tabs { css, open_tab }
 import ../clerk { address_line, answer_cards, child_line, directions, here, papers_shown, tap }
 import ../families { new_child, new_kindergartner, with_no_papers }
 
@@ -11,6 +11,7 @@ test "a result gives a desk, a form and the papers" {
   tap(tab, ["Yes, returning"])
   expect directions(tab) == "Desk 1, by the flagpole: Form E-11"
   expect papers_shown(tab) == ["Your photo ID", "Two emergency contacts"]
+  expect tab.texts(css(".details :is(h2, p)")) == ["Have ready", "Missing something? Go anyway."]
 }
 
 test "each route within the zone has its desk and form" {
@@ -91,6 +92,10 @@ test "a family that holding back sends indoors gets no form and no list" {
   tab = new_kindergartner(papers: ["Rather not say", here], cards: [:temporary_home])
   expect directions(tab) == "Let’s finish this indoors.: "
   expect papers_shown(tab).is_empty()
+  expect tab.texts(css(".details :is(h2, .muted)")) == [
+    "A private conversation",
+    "More than one route could fit, which is common. Bring whatever papers you have.",
+  ]
 }
 
 test "when several routes remain, there's a private conversation and no form" {
