@@ -1,5 +1,7 @@
 import test_tabs { BrowserTab, css, open_tab, wait }
-import ./clerk { answer_cards, heading, here, name_field, tap }
+import ./clerk {
+  answer_cards, directions, heading, here, name_field, papers_shown, pass_code, pass_stops, tap,
+}
 import ./families { new_kindergartner }
 
 with test_tabs
@@ -110,4 +112,25 @@ test "the browser asks before a reload, but only while there's a family to lose"
   tap(cleared, ["Yes, returning", "Next family"])
   cleared.reload()
   expect cleared.browser_messages().is_empty()
+}
+
+test "the example in README.md runs as it's shown" {
+  set_time_limit(120s)
+  tab = open_tab("/")
+  tab.type(name_field, "Ana")
+  tap(tab, ["No, new here", "The Linden zone", "Kindergarten", here, "Not with me"])
+  expect heading(tab) == "Turn the tablet toward the parent."
+  tap(tab, ["Show the card", "I do, as their parent, with no court involved", "Continue"])
+  expect directions(tab) == "Desk 3, beside the sandbox: Form E-33" and papers_shown(tab).size == 4
+  tap(tab, ["Add a sibling"])
+  tab.type(name_field, "Ben")
+  tap(tab, ["Yes, returning"])
+  expect directions(tab) == "Desk 1, by the flagpole: Form E-11"
+  expect tab.is_visible("Everyone Family plan")
+  tap(tab, ["Family pass"])
+  expect pass_stops(tab)
+    == ["Desk 1, by the flagpole", "Ben: form E-11", "Desk 3, beside the sandbox", "Ana: form E-33"]
+  expect pass_code(tab) == "HAT6-52ZJ-53P"
+  tap(tab, ["Close", "Next family"])
+  expect tab.texts(css(".tab")) == ["Child 1 In progress"] and tab.is_visible("Enter a code")
 }
